@@ -1,0 +1,141 @@
+// The space on one home shelf, display or ledge.
+//
+// Units stand upright and face the aisle, in lanes that run from the front to the back. A lane is
+// one unit wide and holds one product. Products share a shelf by dividing its width into lanes.
+import ./product { Dimensions, Product, Quantity }
+
+// A case is offered to the kinds in this order.
+pub table Kind | label: Str | is_sales_floor: Bool {
+  home         | "shelf"    | true
+  promotion    | "display"  | true
+  overhead     | "ledge"    | false
+}
+
+pub type Counted = Int where 0 <= it <= 1_000_000_000
+pub type Units = Int where 0 <= it <= 1_000_000_000_000_000_000
+type LaneUnits = Int where 1 <= it <= 1_000_000_000_000
+
+// One product's part of a shelf.
+pub data Slot {
+  product: Product,
+  per_lane: LaneUnits,
+  facings: Quantity?,  // The lanes that are kept for it. With none, it may use any free width.
+  counted: Counted,
+  units: Units,  // What was counted, and what tonight's cases have added.
+}
+
+pub type Shelf {
+  pub readonly kind: Kind,
+  pub readonly inside: Dimensions,
+  pub readonly slots: Map<Text, Slot> = Map(),
+  used_width: i128 = 0,
+}
+  claim @used_width == @slots.values().sum(slot => width_taken(slot))
+  claim every _, slot in @slots { is_full_lane(slot.per_lane, slot.product, @inside) }
+  // Chilled goods are never added to a ledge.
+  claim every _, slot in @slots {
+    if @kind == :overhead and slot.product.storage != :ambient { slot.units == slot.counted }
+  }
+
+pub table Refusal | message: Str {
+  listed_twice    | "is listed twice for"
+  too_large       | "is too large for"
+}
+
+spec fn is_full_lane(units: Int, product: Product, inside: Dimensions) -> Bool {
+  units
+    == (inside.depth / product.unit.depth)
+      * min(inside.height / product.unit.height, product.max_stack)
+}
+
+// The width that a slot would take if it held this many units.
+spec fn width_holding(slot: Slot, units: Int) -> Int {
+  max(units.ceil_div(slot.per_lane), slot.facings else 0) * slot.product.unit.width
+}
+
+pub spec fn width_taken(slot: Slot) -> Int { width_holding(slot, slot.units) }
+
+// Whether the product's slot could hold `extra` more units, within its facings and beside all else.
+pub spec fn Shelf.would_fit(self, sku: Str, extra: Int) -> Bool {
+  slot = @slots.get(sku) else return false
+  others = @slots.values().sum(each => width_taken(each)) - width_taken(slot)
+  others + width_holding(slot, slot.units + extra) <= @inside.width
+    and (slot.facings is not some(facings) or slot.units + extra <= facings * slot.per_lane)
+}
+
+// Whether the shelf could be given `extra` more units without breaking a rule.
+pub spec fn Shelf.could_take(self, sku: Str, extra: Int) -> Bool {
+  slot = @slots.get(sku) else return false
+  @would_fit(sku, extra) and (@kind != :overhead or slot.product.storage == :ambient)
+}
+
+fn Slot.lanes(self) -> Int { max(@units.ceil_div(@per_lane), @facings else 0) }
+
+fn Slot.width(self) -> i128 {
+  claim result == width_taken(self)
+
+  i128(@lanes()) * i128(@product.unit.width)
+}
+
+pub fn Shelf.new(kind: Kind, inside: Dimensions) -> Shelf { Shelf { kind, inside } }
+
+// Whether a single unit would fit if the shelf were empty.
+pub fn Shelf.is_large_enough(self, product: Product) -> Bool {
+  product.unit.width <= @inside.width
+    and product.unit.height <= @inside.height
+    and product.unit.depth <= @inside.depth
+}
+
+// Gives a product a slot. A count may be more than fits, since it only reports what's there.
+pub fn Shelf.add_slot(edit self, sku: Str, product: Product, facings: Quantity?, counted: Counted) {
+  if @slots.has(sku) { fail Refusal.listed_twice }
+  if not @is_large_enough(product) { fail Refusal.too_large }
+
+  layers = min(@inside.height / product.unit.height, product.max_stack)
+  per_lane = (@inside.depth / product.unit.depth) * layers
+  slot = Slot { product, per_lane, facings, counted, units: counted }
+  @used_width += slot.width()
+  @slots[sku] = slot
+}
+
+// Whether the counts and the facings need more width than there is. Such a shelf takes nothing.
+pub fn Shelf.is_overfull(self) -> Bool { @used_width > i128(@inside.width) }
+
+// Returns how many more units of the product the shelf can take.
+pub fn Shelf.room_for(self, sku: Str) -> Units {
+  claim every extra: Int {
+    if extra > 0 { (extra <= result) == @could_take(sku, extra) }
+  }
+
+  slot = @slots.get(sku) else return 0
+  if @is_overfull() or (@kind is :overhead and slot.product.storage.is_chilled) { return 0 }
+
+  free_lanes = (@inside.width - Int(@used_width)) / slot.product.unit.width
+  lanes = slot.facings else (slot.lanes() + free_lanes)
+  proof lanes_fit(slot, @inside.width - @used_width)
+  max(lanes * slot.per_lane - slot.units, 0)  // A count may be more than its facings hold.
+}
+
+// Counting a slot's room in lanes comes to the same as measuring its width.
+proof fn lanes_fit(slot: Slot, free_width: Int) {
+  require free_width >= 0
+
+  spec lanes = max(slot.units.ceil_div(slot.per_lane), slot.facings else 0)
+    + free_width / slot.product.unit.width
+  claim every units: Int {
+    if units > slot.units {
+      (units <= lanes * slot.per_lane)
+        == (width_holding(slot, units) <= width_taken(slot) + free_width)
+    }
+  }
+}
+
+// Claims space for more units of a product.
+pub fn Shelf.put(edit self, sku: Str, units: Quantity) {
+  proved require @could_take(sku, units)
+
+  edit slot = @slots.get(sku) else panic("a shelf with room for a product has a slot for it")
+  @used_width -= slot.width()
+  slot.units += units
+  @used_width += slot.width()
+}
