@@ -69,6 +69,18 @@ pub spec fn Shelf.could_take(self, sku: Str, extra: Int) -> Bool {
   @would_fit(sku, extra) and (@kind != :overhead or slot.product.storage == :ambient)
 }
 
+// Whether this is `before` with that many more units of the product, and nothing else changed.
+pub spec fn Shelf.has_gained(self, before: Shelf, sku: Str, units: Int) -> Bool {
+  @kind == before.kind and @inside == before.inside and every key: Text {
+    match (before.slots.get(key), @slots.get(key)) {
+      (some(was), some(now)) => now == Slot { ..was, units: now.units }
+        and now.units == was.units + if key == sku { units } else { 0 }
+      (none, none) => true
+      else => false
+    }
+  }
+}
+
 fn Slot.lanes(self) -> Int { max(@units.ceil_div(@per_lane), @facings else 0) }
 
 fn Slot.width(self) -> i128 {
@@ -133,6 +145,7 @@ proof fn lanes_fit(slot: Slot, free_width: Int) {
 // Claims space for more units of a product.
 pub fn Shelf.put(edit self, sku: Str, units: Quantity) {
   proved require @could_take(sku, units)
+  claim @has_gained(old self, sku, units) and @would_fit(sku, 0)
 
   edit slot = @slots.get(sku) else panic("a shelf with room for a product has a slot for it")
   @used_width -= slot.width()

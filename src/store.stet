@@ -1,0 +1,130 @@
+// The store's products and shelves, and the choice of where a case goes.
+import ./instruction { Instruction, Stop, units_to }
+import ./product { Dimensions, Product, Quantity }
+import ./scan { Scan }
+import ./shelf { Counted, Kind, Shelf, Units }
+
+pub type Store {
+  pub readonly products: Map<Text, Product> = Map(),
+  pub readonly shelves: Map<Text, Shelf> = Map(),
+  shelves_by_sku: Map<Text, List<Text>> = Map(),
+}
+  // Each slot agrees with the list of products, and can be found from its SKU.
+  claim every name, shelf in @shelves {
+    every sku, slot in shelf.slots {
+      @products.get(sku) == slot.product
+        and @shelves_by_sku.get(sku) is some(names)
+        and names.has(name)
+    }
+  }
+
+// How much of a product a shelf holds before the night's deliveries.
+pub data Count { shelf: Text, sku: Text, units: Counted, facings: Quantity? = none }
+
+// Something that the store was told, and that contradicts the rest.
+pub data Mistake { message: Text }
+
+pub fn Store.new() -> Store { Store {} }
+
+pub fn Store.add_product(edit self, sku: Str, product: Product) {
+  if @products.has(sku) { fail Mistake { message: "product {sku} is listed twice" } }
+  @products[sku] = product
+}
+
+pub fn Store.add_shelf(edit self, name: Str, kind: Kind, inside: Dimensions) {
+  if @shelves.has(name) { fail Mistake { message: "shelf {name} is listed twice" } }
+  @shelves[name] = Shelf(kind, inside)
+}
+
+pub fn Store.add_count(edit self, count: Count) {
+  product = @products.get(count.sku) else fail Mistake { message: "there's no product {count.sku}" }
+  edit shelf = @shelves.get(count.shelf)
+    else fail Mistake { message: "there's no shelf {count.shelf}" }
+  shelf.add_slot(count.sku, product, count.facings, count.units) catch refusal {
+    fail Mistake { message: "product {count.sku} {refusal.message} shelf {count.shelf}" }
+  }
+
+  @shelves_by_sku.get_or_insert(count.sku, []).push(count.shelf)
+}
+
+fn Store.shelf(self, name: Str) -> read Shelf {
+  @shelves.get(name) else panic("a count's shelf exists")
+}
+
+// Returns a product's shelves in the order that a case is offered to them.
+fn Store.route(self, sku: Str) -> List<Text> {
+  names = @shelves_by_sku.get(sku) else return []
+  names.sorted_by(name => Int(@shelf(name).kind))
+}
+
+// Whether it's worth stopping to put out only part of a case.
+fn is_worth_splitting(part: Units, case_units: Quantity, units_there: Units) -> Bool {
+  part * 4 >= case_units or part >= units_there
+}
+
+// Returns how many of the units that are left in a case should go on this shelf.
+fn share_for(shelf: Shelf, scan: Scan, left: Size) -> Size {
+  claim result <= left
+  claim result == 0 or shelf.could_take(scan.sku, result)
+  claim if left > 0 and shelf.could_take(scan.sku, left) { result == left }
+
+  room = shelf.room_for(scan.sku)
+  if left <= room { return left }
+
+  slot = shelf.slots.get(scan.sku) else return 0
+  if shelf.kind.is_sales_floor and is_worth_splitting(room, scan.units, slot.units) {
+    room
+  } else {
+    0
+  }
+}
+
+// Decides where a case goes, and claims that space.
+pub fn Store.place(edit self, scan: Scan) -> Instruction {
+  // Every unit is sent somewhere.
+  claim result.stops.sum(stop => stop.units) + result.back_room_units == scan.units
+
+  // The shelves gain just what the instruction sends them, and it all fits.
+  claim every name, shelf in old @shelves {
+    @shelves.get(name) is some(after)
+      and after.has_gained(shelf, scan.sku, units_to(result.stops, name))
+  }
+
+  claim every stop in result.stops {
+    @shelves.get(stop.shelf) is some(shelf)
+      and shelf.kind == stop.kind
+      and shelf.would_fit(scan.sku, 0)
+  }
+
+  // Chilled goods never go overhead.
+  claim if @products.get(scan.sku) is some(product) and product.storage != :ambient {
+    every stop in result.stops { stop.kind != :overhead }
+  }
+
+  // The back room gets nothing if any shelf could take the whole case.
+  claim every _, shelf in old @shelves {
+    if shelf.could_take(scan.sku, scan.units) { result.back_room_units == 0 }
+  }
+
+  claim identical(@products, old @products)
+
+  var stops = List<Stop>(), left: Size = scan.units
+  route = @route(scan.sku)
+  for at, name in route {
+    invariant left == 0 or every key, before in old @shelves {
+      if before.could_take(scan.sku, scan.units) {
+        route[at..].has(key) and @shelves.get(key) is some(now) and identical(now, before)
+      }
+    }
+
+    edit shelf = @shelves.get(name) else panic("a count's shelf exists")
+    units = share_for(shelf, scan, left)
+    if units == 0 { continue }
+
+    shelf.put(scan.sku, units)
+    stops.push(Stop { kind: shelf.kind, shelf: name, units })
+    left -= units
+  }
+
+  Instruction { stops, back_room_units: left, storage: @products.get(scan.sku)?.storage }
+}
