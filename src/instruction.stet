@@ -1,13 +1,18 @@
 // What a stocker is told to do with one case.
+import time { Date }
 import ./product { Quantity, Storage }
 import ./shelf { Kind }
 
 pub data Stop { kind: Kind, shelf: Text, units: Quantity }
 
+// Dated stock on the sales floor.
+pub data Batch { kind: Kind, shelf: Text, expires: Date }
+
 pub data Instruction {
   stops: List<Stop> = [],
   back_room_units: Size,
-  storage: Storage?,  // This is none for a product that the store doesn't list.
+  storage: Storage?,            // This is none for a product that the store doesn't list.
+  outlasted_by: Batch? = none,  // Stock that's already out, and expires later than this case.
 }
 
 pub spec fn units_to(stops: [Stop], shelf: Str) -> Int {
@@ -21,6 +26,12 @@ pub fn Instruction.text(self) -> Text {
   }
 
   var text = parts.join(", ")
+  if @outlasted_by is some(batch) {
+    text.add(
+      " | WARNING: expires before stock on {batch.kind.label} {batch.shelf} ({batch.expires})"
+    )
+  }
+
   if @storage is none {
     text.add(" | WARNING: unknown product, check whether it has to be kept cold")
   }

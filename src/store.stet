@@ -1,5 +1,7 @@
 // The store's products and shelves, and the choice of where a case goes.
-import ./instruction { Instruction, Stop, units_to }
+import time { Date }
+import ./expiry { DatesOut }
+import ./instruction { Batch, Instruction, Stop, units_to }
 import ./product { Dimensions, Product, Quantity }
 import ./scan { Scan }
 import ./shelf { Counted, Kind, Shelf, Units }
@@ -8,6 +10,7 @@ pub type Store {
   pub readonly products: Map<Text, Product> = Map(),
   pub readonly shelves: Map<Text, Shelf> = Map(),
   shelves_by_sku: Map<Text, List<Text>> = Map(),
+  dates_out: DatesOut = DatesOut(),
 }
   // Each slot agrees with the list of products, and can be found from its SKU.
   claim every name, shelf in @shelves {
@@ -19,7 +22,13 @@ pub type Store {
   }
 
 // How much of a product a shelf holds before the night's deliveries.
-pub data Count { shelf: Text, sku: Text, units: Counted, facings: Quantity? = none }
+pub data Count {
+  shelf: Text,
+  sku: Text,
+  units: Counted,
+  facings: Quantity? = none,
+  expires: Date? = none,
+}
 
 // Something that the store was told, and that contradicts the rest.
 pub data Mistake { message: Text }
@@ -42,6 +51,10 @@ pub fn Store.add_count(edit self, count: Count) {
     else fail Mistake { message: "there's no shelf {count.shelf}" }
   shelf.add_slot(count.sku, product, count.facings, count.units) catch refusal {
     fail Mistake { message: "product {count.sku} {refusal.message} shelf {count.shelf}" }
+  }
+
+  if count.units > 0 and count.expires is some(expires) {
+    @dates_out.add(count.sku, Batch { kind: shelf.kind, shelf: count.shelf, expires })
   }
 
   @shelves_by_sku.get_or_insert(count.sku, []).push(count.shelf)
@@ -126,5 +139,18 @@ pub fn Store.place(edit self, scan: Scan) -> Instruction {
     left -= units
   }
 
-  Instruction { stops, back_room_units: left, storage: @products.get(scan.sku)?.storage }
+  var instruction = Instruction {
+    stops,
+    back_room_units: left,
+    storage: @products.get(scan.sku)?.storage,
+  }
+
+  if scan.expires is some(expires) {
+    instruction.outlasted_by = @dates_out.later_than(scan.sku, expires)
+    for stop in instruction.stops {
+      @dates_out.add(scan.sku, Batch { kind: stop.kind, shelf: stop.shelf, expires })
+    }
+  }
+
+  instruction
 }

@@ -59,3 +59,33 @@ test "a product with no shelf goes to the back room, with a warning if it's unkn
   expect store.told("2 Q 6")
     == "6 to back room | WARNING: unknown product, check whether it has to be kept cold"
 }
+
+// A store whose only place for P has room for 20 units, with a count that expires on 10 March.
+fn dated_store(kind: Kind, units: Counted) -> Store {
+  var store = store_of([])
+  store.add_shelf("S", kind, Dimensions { ..cube, width: 2000 })
+  store.add_count(Count { shelf: "S", sku: "P", units, expires: Date.of(2027, 3, 10) })
+  store
+}
+
+test "a case that expires sooner than what's out is warned about, wherever it goes" {
+  var store = dated_store(:home, 10)
+  warning = "WARNING: expires before stock on shelf S (2027-03-10)"
+  expect store.told("1 P 2 2027-03-09") == "2 to shelf S | {warning}"
+  expect store.told("2 P 99 2026-12-31") == "99 to back room | {warning}"
+  expect store.told("3 P 2 2027-03-10") == "2 to shelf S"
+  expect store.told("4 P 2") == "2 to shelf S"
+}
+
+test "an earlier case is out once it's sent to the sales floor" {
+  var store = dated_store(:promotion, 11)
+  expect store.told("1 P 99 9999-12-31") == "99 to back room"
+  expect store.told("2 P 2 2027-05-01") == "2 to display S"
+  expect store.told("3 P 2 2027-04-01")
+    == "2 to display S | WARNING: expires before stock on display S (2027-05-01)"
+}
+
+test "the date of an empty shelf, or of stock on a ledge, causes no warning" {
+  var store = each(dated_store(:home, 0), dated_store(:overhead, 10))
+  expect not store.told("1 P 2 2027-01-01").contains("WARNING")
+}
