@@ -1,0 +1,39 @@
+import ./product { Dimensions, Product }
+import ./store { Count }
+
+// The store has one shelf, S, with room for 10 units of P.
+fn quiet_night() -> Night {
+  unit = Dimensions { width: 100, height: 100, depth: 100 }
+  var store = Store()
+  store.add_product("P", Product { unit })
+  store.add_shelf("S", :home, Dimensions { ..unit, width: 1000 })
+  store.add_count(Count { shelf: "S", sku: "P", units: 0 })
+  Night(store)
+}
+
+fn Night.told(edit self, line: Str) -> Text { @answer(Scan.parse(line)).text() }
+
+test "a second scan repeats the instruction, and leaves the space for the next case" {
+  var night = quiet_night()
+  expect night.told("C1 P 5") == "C1 P 5 -> 5 to shelf S"
+  expect night.told("C1  P 05") == "C1 P 5 -> 5 to shelf S | already scanned"
+  expect night.told("C2 P 5") == "C2 P 5 -> 5 to shelf S"
+  expect night.told("C3 P 5") == "C3 P 5 -> 5 to back room"
+  expect night.told("C1 P 5") == "C1 P 5 -> 5 to shelf S | already scanned"
+}
+
+test "a repeat has the first scan's warning, and no new one" {
+  var night = quiet_night()
+  first = night.told("C1 P 1 2027-02-01")
+  second = night.told("C2 P 1 2027-01-20")
+  _ = night.told("C3 P 1 2027-03-01")
+  expect night.told("C1 P 1 2027-02-01") == "{first} | already scanned"
+  expect night.told("C2 P 1 2027-01-20") == "{second} | already scanned"
+}
+
+test "a code that comes again with other contents is refused, and claims nothing" {
+  var night = quiet_night()
+  _ = night.told("C1 P 5")
+  expect night.told(each("C1 P 4", "C1 Q 5", "C1 P 5 2027-01-01")) fails Conflict { .. }
+  expect night.told("C2 P 5") == "C2 P 5 -> 5 to shelf S"
+}
