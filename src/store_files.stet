@@ -1,0 +1,73 @@
+// Reads a store from its three CSV files.
+import csv { Csv }
+import time { Date }
+import ./product { Code, Dimensions, Length, Product, Quantity, Storage }
+import ./shelf { Counted, Kind }
+import ./store { Count, Mistake, Store }
+
+// What each file holds.
+pub data StoreFiles { products: Text, shelves: Text, counts: Text }
+
+pub data Invalid { file: Text, reason: Text }
+
+// Every column has to be there, even if its cells may be empty. Otherwise a misspelled heading
+// would quietly turn off a limit or a warning.
+data ProductRow {
+  sku: Code,
+  width_mm: Length,
+  height_mm: Length,
+  depth_mm: Length,
+  storage: Storage,
+  max_stack: Quantity?,
+}
+
+data ShelfRow { shelf: Code, kind: Kind, width_mm: Length, height_mm: Length, depth_mm: Length }
+data CountRow { shelf: Code, sku: Code, units: Counted, facings: Quantity?, expires: Date? }
+
+ProductRow is Csv
+ShelfRow is Csv
+CountRow is Csv
+
+fn each_row<T: Csv + Owned>(file: Str, text: Str, add: fn(T) fails Mistake) {
+  var line = 1
+  {
+    var rows = csv.named_reader(text, ',')
+    if rows.names.is_empty() { fail Mistake { message: "the row of headings is missing" } }
+    while rows.next() {
+      line = rows.line
+      add(rows.decode<T>(csv.RecordOptions { trim_cells: true }))
+    }
+  } catch e {
+    reason = match e {
+      Mistake(mistake) => "{mistake.message}, on line {line}"
+      csv.ParseError(error) => "{error}"
+      csv.RecordError(error) => "{error}"
+    }
+
+    fail Invalid { file, reason }
+  }
+}
+
+pub fn StoreFiles.parse(self) -> Store {
+  var store = Store()
+  each_row<ProductRow>("products.csv", @products, row => {
+    unit = Dimensions { width: row.width_mm, height: row.height_mm, depth: row.depth_mm }
+    store.add_product(row.sku, Product {
+      unit,
+      storage: row.storage,
+      max_stack: row.max_stack else 1,
+    })
+  })
+
+  each_row<ShelfRow>("shelves.csv", @shelves, row => {
+    inside = Dimensions { width: row.width_mm, height: row.height_mm, depth: row.depth_mm }
+    store.add_shelf(row.shelf, row.kind, inside)
+  })
+
+  each_row<CountRow>("counts.csv", @counts, row => {
+    CountRow { shelf, sku, units, facings, expires } = row
+    store.add_count(Count { shelf, sku, units, facings, expires })
+  })
+
+  store
+}

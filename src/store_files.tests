@@ -1,0 +1,70 @@
+import ./scan { Scan }
+
+const files = StoreFiles {
+  products: "sku,width_mm,height_mm,depth_mm,storage,max_stack\nP,100,50,200,ambient,\n",
+  shelves: "shelf,kind,width_mm,height_mm,depth_mm\nS,home,500,200,600\n",
+  counts: "shelf,sku,units,facings,expires\nS,P,2,4,2027-03-01\n",
+}
+
+fn problem(changed: StoreFiles) -> Text {
+  _ = changed.parse() catch e { return "{e.file}: {e.reason}" }
+  "none"
+}
+
+fn with_product(row: Str) -> Text {
+  problem(StoreFiles { ..files, products: files.products + row })
+}
+
+fn with_shelf(row: Str) -> Text {
+  problem(StoreFiles { ..files, shelves: files.shelves + row })
+}
+
+fn with_count(row: Str) -> Text { problem(StoreFiles { ..files, counts: files.counts + row }) }
+
+test "sizes, facings, counts and dates are read" {
+  var store = files.parse()
+  expect store.place(Scan.parse("C1 P 12 2027-02-01")).text()
+    == "10 to shelf S, 2 to back room | WARNING: expires before stock on shelf S (2027-03-01)"
+}
+
+test "a spreadsheet's export is read, in any order and with other columns" {
+  products = "\u{feff}name,max_stack,sku,storage,depth_mm,height_mm,width_mm\r\n\"Peas, 1 kg\", 3, P ,frozen,200,50,100\r\n\r\n"
+  var store = StoreFiles { ..files, products }.parse()
+  expect store.place(Scan.parse("C1 P 40")).text() == "34 to shelf S, 6 to back room freezer"
+}
+
+test "rows that contradict each other are refused" {
+  expect with_product("P,1,1,1,ambient,") == "products.csv: product P is listed twice, on line 3"
+  expect with_shelf("S,home,1,1,1") == "shelves.csv: shelf S is listed twice, on line 3"
+  expect with_count("S,P,0,,") == "counts.csv: product P is listed twice for shelf S, on line 3"
+  expect with_count("T,P,0,,") == "counts.csv: there's no shelf T, on line 3"
+  expect with_count("S,Q,0,,") == "counts.csv: there's no product Q, on line 3"
+  expect problem(StoreFiles { ..files, shelves: files.shelves.replace("200", "49") })
+    == "counts.csv: product P is too large for shelf S, on line 2"
+}
+
+test "a bad cell is refused, with its line and column" {
+  expect with_product("Q,0,1,1,ambient,")
+    == "products.csv: width_mm: must be 1 to 1000000, on line 3"
+  expect with_product("Q,1,1,1,,")
+    == "products.csv: storage: is empty, but must be one of the allowed values (ambient, chilled, frozen), on line 3"
+  expect with_product("Q R,1,1,1,ambient,")
+    == "products.csv: sku: must be one word, with no control characters, on line 3"
+  expect with_shelf("T,attic,1,1,1")
+    == "shelves.csv: kind: must be one of the allowed values (home, promotion, overhead), on line 3"
+  expect with_count("S,P,-1,,") == "counts.csv: units: must be 0 to 1000000000, on line 3"
+  expect with_count("S,P,1,,2027-02-30")
+    == "counts.csv: expires: must be a date, such as 2026-01-02, on line 3"
+  expect with_count("S,P,1")
+    == "counts.csv: a row has a different number of cells than the header, on line 3"
+}
+
+test "a misspelled heading doesn't turn a limit off" {
+  expect problem(StoreFiles { ..files, counts: files.counts.replace("facings", "facing") })
+    == "counts.csv: facings: there's no column with this name (no field matches 'facing'), on line 2"
+}
+
+test "a file can't be empty" {
+  expect problem(StoreFiles { ..files, counts: "" })
+    == "counts.csv: the row of headings is missing, on line 1"
+}
