@@ -1,5 +1,7 @@
+import ./model { Delivery, Model, World }
 import ./product { Dimensions, Product }
 import ./store { Count }
+import ./store_files { StoreFiles }
 
 // The store has one shelf, S, with room for 10 units of P.
 fn quiet_night() -> Night {
@@ -36,4 +38,20 @@ test "a code that comes again with other contents is refused, and claims nothing
   _ = night.told("C1 P 5")
   expect night.told(each("C1 P 4", "C1 Q 5", "C1 P 5 2027-01-01")) fails Conflict { .. }
   expect night.told("C2 P 5") == "C2 P 5 -> 5 to shelf S"
+}
+
+// Every case is scanned twice.
+test "a whole night matches the model" (world: World, deliveries: [Delivery; 12]) {
+  var model = Model(world)
+  (products, shelves, counts) = model.files()
+  var night = Night(StoreFiles { products, shelves, counts }.parse())
+  for _ in 0..2 {
+    for delivery in deliveries {
+      if model.answer(delivery) is some(line) {
+        expect night.told(delivery.line()) == line
+      } else {
+        expect night.told(delivery.line()) fails Conflict { .. }
+      }
+    }
+  }
 }

@@ -1,0 +1,164 @@
+// A slow model of a night, written from SPEC.md and NOTES.md. It sets units down one at a time and
+// remembers every date, and it uses none of the program's code.
+
+type Side = Int where 2 <= it <= 4
+type Span = Int where 4 <= it <= 16
+type Few = Int where 1 <= it <= 3
+type Day = Int where 1 <= it <= 4
+type OnShelf = Int where 0 <= it <= 6
+type InCase = Int where 1 <= it <= 12
+type Number = Int where 0 <= it <= 999
+type Sku = Int where 0 <= it <= 2  // Product 2 isn't listed.
+
+table Climate | room: Str {
+  ambient     | "back room"
+  chilled     | "back room chiller"
+  frozen      | "back room freezer"
+}
+
+table Fixture | word: Str {
+  home        | "shelf"
+  promotion   | "display"
+  overhead    | "ledge"
+}
+
+data Item { width: Side, height: Side, depth: Side, stack: Few, climate: Climate }
+data Row { units: OnShelf, facings: Few?, day: Day? }
+data Place { fixture: Fixture, width: Span, height: Span, depth: Span, rows: [Row?; 2] }
+
+pub data World { items: [Item; 2], places: [Place; 4] }
+pub data Delivery { case: Number, sku: Sku, units: InCase, day: Day? }
+
+data Unit { place: Int, sku: Int, day: Day? }
+
+pub type Model { world: World, units: List<Unit>, answered: List<(Delivery, Text)> = [] }
+
+fn date(day: Day?) -> Text {
+  if day is some(number) { "2027-01-0{number}" } else { "" }
+}
+
+pub fn Delivery.line(self) -> Text { "C{@case} P{@sku} {@units} {date(@day)}".trim() }
+
+pub fn Model.new(world: World) -> Model {
+  var units = List<Unit>()
+  for at, place in world.places {
+    for sku, listed in place.rows {
+      row = listed else continue
+      for _ in 0..row.units { units.push(Unit { place: at, sku, day: row.day }) }
+    }
+  }
+
+  Model { world, units }
+}
+
+// Returns the text of products.csv, shelves.csv and counts.csv.
+pub fn Model.files(self) -> (Text, Text, Text) {
+  var products = "sku,width_mm,height_mm,depth_mm,storage,max_stack\n"
+  for sku, item in @world.items {
+    products.add(
+      "P{sku},{item.width},{item.height},{item.depth},{item.climate.name},{item.stack}\n"
+    )
+  }
+
+  var shelves = "shelf,kind,width_mm,height_mm,depth_mm\n"
+  var counts = "shelf,sku,units,facings,expires\n"
+  for at, place in @world.places {
+    shelves.add("S{at},{place.fixture.name},{place.width},{place.height},{place.depth}\n")
+    for sku, listed in place.rows {
+      row = listed else continue
+      facings = row.facings.map(lanes => "{lanes}") else ""
+      counts.add("S{at},P{sku},{row.units},{facings},{date(row.day)}\n")
+    }
+  }
+
+  (products, shelves, counts)
+}
+
+// Stacks upward, then backward, and then begins another lane.
+fn lanes_needed(place: Place, item: Item, units: Int) -> Int {
+  var lanes = 0, behind = 0, high = 0
+  for _ in 0..units {
+    if lanes > 0 and high < item.stack and (high + 1) * item.height <= place.height {
+      high += 1
+    } else if lanes > 0 and (behind + 1) * item.depth <= place.depth {
+      (behind, high) = (behind + 1, 1)
+    } else {
+      (lanes, behind, high) = (lanes + 1, 1, 1)
+    }
+  }
+
+  lanes
+}
+
+fn Model.count(self, at: Int, sku: Int) -> Int {
+  @units.count(unit => unit.place == at and unit.sku == sku)
+}
+
+fn Model.fits(self, at: Int, sku: Int, extra: Int) -> Bool {
+  place = @world.places[at]
+  var width = 0
+  for other, listed in place.rows {
+    row = listed else continue
+    item = @world.items[other]
+    lanes = lanes_needed(place, item, @count(at, other) + if other == sku { extra } else { 0 })
+    if other == sku and row.facings is some(facings) and lanes > facings { return false }
+    width += max(lanes, row.facings else 0) * item.width
+  }
+
+  width <= place.width
+}
+
+fn Model.warning(self, delivery: Delivery) -> Text {
+  var latest = delivery.day else return "", warning = ""
+  for unit in @units {
+    fixture = @world.places[unit.place].fixture
+    if unit.sku == delivery.sku
+        and fixture != :overhead
+        and unit.day is some(day)
+        and day > latest {
+      latest = day
+      warning = " | WARNING: expires before stock on {fixture.word} S{unit.place} ({date(day)})"
+    }
+  }
+
+  warning
+}
+
+fn Model.unpack(edit self, delivery: Delivery) -> Text {
+  sku = delivery.sku
+  item = @world.items.get(sku)
+    else return "{delivery.units} to back room | WARNING: unknown product, check whether it has to be kept cold"
+
+  warning = @warning(delivery)
+  var left: Int = delivery.units, parts = List<Text>()
+  for fixture in [Fixture.home, Fixture.promotion, Fixture.overhead] {
+    for at in 0..4 {
+      if @world.places[at].fixture != fixture or @world.places[at].rows[sku] is none { continue }
+      if fixture == :overhead and item.climate != :ambient { continue }
+
+      var part = 0
+      while part < left and @fits(at, sku, part + 1) { part += 1 }
+      is_worthwhile = F64(part) >= F64(delivery.units) / 4.0 or part >= @count(at, sku)
+      if part == 0 or (part < left and (fixture == :overhead or not is_worthwhile)) { continue }
+
+      for _ in 0..part { @units.push(Unit { place: at, sku, day: delivery.day }) }
+      parts.push("{part} to {fixture.word} S{at}")
+      left -= part
+    }
+  }
+
+  if left > 0 { parts.push("{left} to {item.climate.room}") }
+  parts.join(", ") + warning
+}
+
+// Returns the line that should be printed, or none if the scan should be refused.
+pub fn Model.answer(edit self, delivery: Delivery) -> Text? {
+  for (earlier, line) in @answered {
+    if earlier == delivery { return "{line} | already scanned" }
+    if earlier.case == delivery.case { return none }
+  }
+
+  line = "{delivery.line()} -> {@unpack(delivery)}"
+  @answered.push((delivery, line))
+  line
+}
