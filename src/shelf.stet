@@ -152,3 +152,49 @@ pub fn Shelf.put(edit self, sku: Str, units: Quantity) {
   slot.units += units
   @used_width += slot.width()
 }
+
+spec fn volume(box: Dimensions) -> Int { box.width * box.height * box.depth }
+
+// Whatever the rule about lanes says, goods that fit by it take no more space than the shelf has.
+pub proof fn goods_take_no_more_than_the_volume(shelf: Shelf, sku: Str) {
+  require shelf.would_fit(sku, 0)
+
+  claim shelf.slots.values().sum(slot => slot.units * volume(slot.product.unit))
+    <= volume(shelf.inside)
+
+  slots_within_volume(shelf.slots.values(), shelf.inside)
+  mul_monotonic(shelf.used_width, shelf.inside.width, shelf.inside.height * shelf.inside.depth)
+}
+
+proof fn slots_within_volume(slots: [Slot], inside: Dimensions) {
+  require every slot in slots { is_full_lane(slot.per_lane, slot.product, inside) }
+
+  claim slots.sum(slot => slot.units * volume(slot.product.unit))
+    <= slots.sum(slot => width_taken(slot)) * (inside.height * inside.depth)
+
+  if slots.last() is some(last) {
+    slots_within_volume(slots[..slots.size - 1], inside)
+    slot_within_volume(last, inside)
+  }
+}
+
+proof fn slot_within_volume(slot: Slot, inside: Dimensions) {
+  require is_full_lane(slot.per_lane, slot.product, inside)
+
+  claim slot.units * volume(slot.product.unit) <= width_taken(slot) * (inside.height * inside.depth)
+
+  spec unit = slot.product.unit
+  spec deep = inside.depth / unit.depth
+  spec high = min(inside.height / unit.height, slot.product.max_stack)
+  mul_monotonic(deep * unit.depth, inside.depth, high * unit.height)
+  mul_monotonic(high * unit.height, inside.height, inside.depth)
+  prove slot.per_lane * unit.height * unit.depth <= inside.height * inside.depth
+  spec lanes = max(slot.units.ceil_div(slot.per_lane), slot.facings else 0)
+  prove slot.units <= lanes * slot.per_lane
+  mul_monotonic(slot.units, lanes * slot.per_lane, volume(unit))
+  mul_monotonic(
+    slot.per_lane * unit.height * unit.depth,
+    inside.height * inside.depth,
+    lanes * unit.width,
+  )
+}
