@@ -1,11 +1,14 @@
-// shelf-or-back-room STORE
+// shelf-or-back-room STORE [--journal FILE]
 //
 // Loads the store, and then answers each scan on standard input as it arrives.
 import cli
 import io
 import system
-import ./night { Conflict, Night }
+import ./journal { Journal }
+import ./journal_format { Unusable }
+import ./night { Answer, Conflict, Night }
 import ./scan { Scan, Unreadable }
+import ./store { Store }
 import ./store_files { Invalid, StoreFiles }
 
 const program = "shelf-or-back-room"
@@ -13,10 +16,11 @@ const program = "shelf-or-back-room"
 // Tells a night stocker where each delivery case goes. Each line of standard input is a scan:
 // CASE SKU UNITS [EXPIRES], such as C104 MILK 18 2027-01-15.
 data Options {
-  store: cli.File,  // the folder with products.csv, shelves.csv and counts.csv
+  store: cli.File,     // the folder with products.csv, shelves.csv and counts.csv
+  journal: cli.File?,  // keep tonight's cases in FILE, for a restart or for other scanners
 }
 
-Options is cli.Cli { store as "STORE" }
+Options is cli.Cli { store as "STORE", journal as "--journal FILE" }
 
 table Outcome  | exit_code: u8 {
   all_answered | 0
@@ -34,8 +38,7 @@ fn read_store_files(folder: Path) -> StoreFiles {
   }
 }
 
-fn run(options: Options) -> Outcome {
-  store = read_store_files(options.store.path()).parse()
+fn warn_of_overfull_shelves(store: Store) {
   for name, shelf in store.shelves {
     if shelf.is_overfull() {
       complain(
@@ -43,24 +46,45 @@ fn run(options: Options) -> Outcome {
       )
     }
   }
+}
 
-  var night = Night(store), outcome = Outcome.all_answered, line_number = 0
+// Returns none if the scan is refused, after saying why.
+fn answer_line(line: [u8], number: Int, edit night: Night, edit journal: Journal?) -> Answer? {
+  {
+    scan = Scan.parse(line)
+    if edit journal is some(file) { file.answer(edit night, scan) } else { night.answer(scan) }
+  } catch e {
+    reason: Text = match e {
+      Unreadable(problem) => problem.message
+      Conflict(conflict) => "this case was already scanned as {conflict.first.text()}"
+      Unusable(problem) => fail problem
+      io.Error(error) => fail error
+    }
+
+    complain("line {number}: {reason}")
+    none
+  }
+}
+
+fn run(options: Options) -> Outcome {
+  files = read_store_files(options.store.path())
+  var night = Night(files.parse()), journal: Journal? = none
+  if options.journal is some(file) {
+    journal = Journal.open(file.path(), journal_format.header(files), edit night)
+  }
+
+  warn_of_overfull_shelves(night.store)
+
+  var outcome = Outcome.all_answered, line_number = 0
   io.each_stdin_line(line => {
     line_number += 1
     if line.trim().is_empty() { return }
 
-    answer = night.answer(Scan.parse(line)) catch e {
-      reason: Text = match e {
-        Unreadable(problem) => problem.message
-        Conflict(conflict) => "this case was already scanned as {conflict.first.text()}"
-      }
-
-      complain("line {line_number}: {reason}")
+    if answer_line(line, line_number, edit night, edit journal) is some(answer) {
+      io.write_stdout("{answer.text()}\n")
+    } else {
       outcome = :some_refused
-      return
     }
-
-    io.write_stdout("{answer.text()}\n")
   })
 
   outcome
@@ -71,6 +95,7 @@ fn main() -> u8 {
   outcome = run(options) catch e {
     match e {
       Invalid(invalid) => complain("{invalid.file}: {invalid.reason}")
+      Unusable(problem) => complain("the --journal file {problem.message}")
       io.Error(error) => complain(error.unquoted())
     }
 

@@ -1,5 +1,8 @@
 // These tests run the real main on a simulated machine.
-import server/scenarios { CommandResult, becomes_true, run_command, start_command, write_file }
+import server/scenarios {
+  CommandResult, HostProcess, becomes_true, check_concurrent, read_file, run_command, start_command,
+  write_file,
+}
 
 const products: Str = embed "../example/products.csv"
 const shelves: Str = embed "../example/shelves.csv"
@@ -92,5 +95,111 @@ test "an instruction that can't be shown stops the run" with scenarios {
     process.close_output()
     process.type_text("C1 BEANS 24\n")
     expect process.wait_for_exit(1s) == 2
+  })
+}
+
+const journaled = "store --journal night"
+
+// Types a scan, and waits for its answer.
+fn expect_answer(process: HostProcess, scan: Str, instruction: Str) {
+  process.type_text("{scan}\n")
+  expect becomes_true(1s, () => process.stdout().ends_with("{scan} -> {instruction}\n"))
+}
+
+test "a journal remembers cases and their space after a restart" with scenarios {
+  with_store(() => {
+    if each(false, true) { write_file("night", "") }
+    _ = run_command(journaled, input: "C1 BEANS 24")
+    expect run_command(journaled, input: "C2 BEANS 24\nC1 BEANS 24") == CommandResult {
+      stdout: "C2 BEANS 24 -> 6 to shelf A1, 18 to ledge TOP1\nC1 BEANS 24 -> 24 to shelf A1 | already scanned\n",
+    }
+  })
+}
+
+test "two scanners with one journal share the space" with scenarios {
+  with_store(() => {
+    first = start_command(journaled)
+    second = start_command(journaled)
+    expect_answer(first, "C1 BEANS 24", "24 to shelf A1")
+    expect_answer(second, "C2 BEANS 24", "6 to shelf A1, 18 to ledge TOP1")
+    second.type_text("C1 BEANS 5\n")  // This one is refused.
+    expect_answer(second, "C1 BEANS 24", "24 to shelf A1 | already scanned")
+    expect_answer(first, "C3 BEANS 6", "6 to ledge TOP1")
+  })
+}
+
+test "two scans at once act as if one came after the other" with scenarios {
+  other = each("C1 BEANS 24", "C2 BEANS 24")
+  with_store(
+    () => check_concurrent(journaled, journaled, first_input: "C1 BEANS 24", second_input: other)
+  )
+}
+
+test "whatever fails in a run and in its restart, each case ends up recorded once" with scenarios {
+  input = "C1 BEANS 24\nC2 BEANS 24"
+  with_store(() => {
+    _ = run_command("store --journal undisturbed", input: input)
+    simulate(() => for _ in 0..2 { _ = run_command(journaled, input: input) })
+    expect run_command(journaled, input: input).exit_code == 0
+    expect read_file("night") == read_file("undisturbed")
+  })
+}
+
+test "an unfinished record is dropped, with a notice" with scenarios {
+  with_store(() => {
+    _ = run_command(journaled, input: "C1 BEANS 24")
+    whole = read_file("night") else panic("a run begins its journal")
+    write_file("night", whole[..whole.size - 5])
+    expect run_command(journaled, input: "C1 BEANS 24") == CommandResult {
+      stdout: "C1 BEANS 24 -> 24 to shelf A1\n",
+      stderr: "an unfinished record was dropped from the end of the journal\n",
+    }
+
+    expect read_file("night") == whole
+  })
+}
+
+test "a file that isn't tonight's journal is refused and left alone" with scenarios {
+  with_store(() => {
+    expect run_command("store --journal store/counts.csv", input: scans) == CommandResult {
+      exit_code: 2,
+      stderr: "shelf-or-back-room: the --journal file isn't a journal\n",
+    }
+
+    expect read_file("store/counts.csv") == counts
+
+    _ = run_command(journaled, input: scans)
+    before = read_file("night")
+    write_file("store/counts.csv", counts.replace("BEANS,18", "BEANS,17"))
+    expect run_command(journaled, input: scans) == CommandResult {
+      exit_code: 2,
+      stderr: "shelf-or-back-room: the --journal file was begun with other store files, so tonight needs a new one\n",
+    }
+
+    expect read_file("night") == before
+  })
+}
+
+test "a run stops if its journal loses cases" with scenarios {
+  with_store(() => {
+    _ = run_command(journaled)
+    header = read_file("night") else panic("a run begins its journal")
+    process = start_command(journaled)
+    expect_answer(process, "C1 BEANS 24", "24 to shelf A1")
+    write_file("night", each("", header[..]))
+    process.type_text("C2 BEANS 24\n")
+    expect process.wait_for_exit(1s) == 2
+    expect process.stderr()
+      == "shelf-or-back-room: the --journal file has lost cases during this run\n"
+  })
+}
+
+// The cases are scanned again in the other order, so a forgotten one would be sent somewhere else.
+test "an instruction that was shown outlasts any crash" with scenarios {
+  with_store(() => {
+    shown = simulate(() => run_command(journaled, input: "C1 BEANS 24\nC2 BEANS 24")).stdout
+    again = run_command(journaled, input: "C2 BEANS 24\nC1 BEANS 24")
+    expect again.exit_code == 0
+    for line in shown.lines() { expect again.stdout.contains("{line} | already scanned\n") }
   })
 }
