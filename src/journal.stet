@@ -26,7 +26,11 @@ pub fn Journal.open(take path: Path, take header: Text, edit night: Night) -> Jo
 // end.
 pub fn Journal.answer(edit self, edit night: Night, scan: Scan) -> Answer {
   var turn = @take_turn(edit night)
-  answer = night.answer(scan)
+  answer = night.answer(scan) catch conflict {
+    @bookmark = turn.into_bookmark()  // Without one, the next turn would replay the whole file.
+    fail conflict
+  }
+
   if not answer.is_repeat {
     turn.add(record(answer.case))
     turn.sync()
