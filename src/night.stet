@@ -1,5 +1,5 @@
 // One night's cases, so that each claims its space only once.
-import ./instruction { Instruction }
+import ./instruction { Instruction, units_to }
 import ./scan { Scan }
 import ./store { Store }
 
@@ -33,6 +33,14 @@ pub fn Night.answer(edit self, scan: Scan) -> Answer {
   }
 
   claim if succeeds { result.is_repeat == (old @cases).has(scan.case) }
+
+  // A new case's space stays claimed for the cases that follow.
+  claim if succeeds and not result.is_repeat {
+    every name, shelf in (old @store).shelves {
+      @store.shelves.get(name) is some(after)
+        and after.has_gained(shelf, scan.sku, units_to(result.case.instruction.stops, name))
+    }
+  }
 
   // A case that was scanned before claims no more space.
   claim if (old @cases).has(scan.case) { identical(self, old self) }
