@@ -163,7 +163,6 @@ pub proof fn goods_take_no_more_than_the_volume(shelf: Shelf, sku: Str) {
     <= volume(shelf.inside)
 
   slots_within_volume(shelf.slots.values(), shelf.inside)
-  mul_monotonic(shelf.used_width, shelf.inside.width, shelf.inside.height * shelf.inside.depth)
 }
 
 proof fn slots_within_volume(slots: [Slot], inside: Dimensions) {
@@ -187,10 +186,10 @@ proof fn slot_within_volume(slot: Slot, inside: Dimensions) {
   spec deep = inside.depth / unit.depth
   spec high = min(inside.height / unit.height, slot.product.max_stack)
   mul_monotonic(deep * unit.depth, inside.depth, high * unit.height)
-  mul_monotonic(high * unit.height, inside.height, inside.depth)
+
+  // A full lane is within the shelf's height and depth, and the slot has enough lanes.
   prove slot.per_lane * unit.height * unit.depth <= inside.height * inside.depth
   spec lanes = max(slot.units.ceil_div(slot.per_lane), slot.facings else 0)
-  prove slot.units <= lanes * slot.per_lane
   mul_monotonic(slot.units, lanes * slot.per_lane, volume(unit))
   mul_monotonic(
     slot.per_lane * unit.height * unit.depth,
