@@ -16,3 +16,23 @@ SPEC.md leaves these open. Each has the answer that the program gives today.
 4. Scanning a case again repeats its instruction, and claims no more space.
 5. I'm warned when a case expires sooner than stock that's already out.
 6. I'm not sent to the back room with a case that would all fit on one of its shelves.
+
+## Other rules that a user would notice
+- Places of the same kind are tried in the order of their rows in counts.csv.
+- counts.csv is trusted about where a product belongs, apart from rule 3. The program doesn't know
+  which shelves or displays are refrigerated.
+- A product's facings are kept for it even while they're empty. A count above its facings takes the
+  extra lanes from the shelf's free width.
+- A shelf whose counts and facings need more than its width is reported at the start, and is given
+  nothing all night.
+- A row for a product that's too wide, tall or deep for its shelf stops the run, as does any other
+  mistake in the store's files.
+- An unknown product goes to the back room, with a warning to check whether it has to be kept cold.
+- An expiry warning names the place with the latest date, and never changes where the case goes.
+  Stock with no date causes none. Dates aren't compared with today's.
+- Codes are single words, and their case matters. Blank lines are skipped.
+- A size is at most 1,000,000 mm and a quantity at most 1,000,000,000, so that nothing overflows.
+- An instruction is shown only after it's safely in the journal, if there is one. If the journal or
+  the output can't be written, the run stops.
+- A journal is refused if the store's files have changed since it was begun, or if it's damaged
+  before its last whole record. Damage after that is taken for a crash's, and dropped with a notice.
