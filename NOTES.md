@@ -34,5 +34,8 @@ SPEC.md leaves these open. Each has the answer that the program gives today.
 - A size is at most 1,000,000 mm and a quantity at most 1,000,000,000, so that nothing overflows.
 - An instruction is shown only after it's safely in the journal, if there is one. If the journal or
   the output can't be written, the run stops.
-- A journal is refused if the store's files have changed since it was begun, or if it's damaged
-  before its last whole record. Damage after that is taken for a crash's, and dropped with a notice.
+- A journal is refused if the store's files have changed since it was begun, or if any of its
+  records is damaged, even the last. It's then left as it is.
+- The exception is a last record that looks like a crash's work, which is dropped with a notice. It
+  breaks off before its end, or has only zeros up to the end of its first 512-byte sector.
+- A last record that lacks only its newline is kept, and the newline is put back.

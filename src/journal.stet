@@ -1,7 +1,7 @@
 // Keeps a night's cases in a file, so that they outlast a restart and several scanners can share
 // them. Runs take turns at the file, and each turn begins by replaying what the others have added.
 import io
-import ./journal_format { Unusable, after_header, record, replay }
+import ./journal_format { Unusable, after_header, finished, record, replay }
 import ./night { Answer, Night }
 import ./scan { Scan }
 
@@ -45,30 +45,47 @@ fn Journal.take_turn(edit self, edit night: Night) -> io.Appender {
   var turn = io.open_appender(@path, @bookmark.take())
   match turn.change {
     :same => return turn
-    :grown(_) => @end += replay(read_from(turn, @end), edit night).size
+    :grown(_) => @replay_new(edit turn, edit night)
     :other => @replay_all(edit turn, edit night)
-  }
-
-  if turn.size > @end {
-    turn.cut_to(@end)
-    Log.line("an unfinished record was dropped from the end of the journal")
   }
 
   // The run that added those records may have been killed before it could sync them.
   turn.sync()
+  @end = turn.size
   turn
 }
 
-fn Journal.replay_all(edit self, edit turn: io.Appender, edit night: Night) {
+fn Journal.replay_new(self, edit turn: io.Appender, edit night: Night) {
+  contents = read_from(turn, @end)
+  records = finished(contents, @end)
+  _ = replay(records, edit night)
+  end_after(edit turn, @end, records)
+}
+
+fn Journal.replay_all(self, edit turn: io.Appender, edit night: Night) {
   if turn.size == 0 {
     if not night.cases.is_empty() { fail Unusable.lost_cases }
     turn.add(@header)
   }
 
   contents = read_from(turn, 0)
-  replayed = replay(after_header(contents, @header), edit night)
-  if replayed.cases < night.cases.size { fail Unusable.lost_cases }
-  @end = @header.size + replayed.size
+  records = finished(after_header(contents, @header), @header.size)
+  cases = replay(records, edit night)
+  if cases < night.cases.size { fail Unusable.lost_cases }
+  end_after(edit turn, @header.size, records)
+}
+
+// Makes the file end with these records, which it has at this offset, and with their last newline.
+fn end_after(edit turn: io.Appender, offset: Size, records: [u8]) {
+  end = offset + records.size
+  has_more = turn.size > end
+  if has_more { turn.cut_to(end) }
+
+  if records.last() is some(byte) and byte != '\n' {
+    turn.add("\n")
+  } else if has_more {
+    Log.line("an unfinished record was dropped from the end of the journal")
+  }
 }
 
 fn read_from(turn: io.Appender, start: Size) -> List<u8> {

@@ -47,26 +47,47 @@ fn fields(line: [u8]) -> ([u8], [u8])? {
   (scan, try instruction)
 }
 
-// How many whole records were read, and their size in bytes.
-pub data Replayed { cases: Int = 0, size: Size = 0 }
+// A disk keeps or loses each piece of this many bytes as a whole.
+const sector_size = 512
 
-// Answers each recorded scan again, which claims its space unless the night already has that case.
-// A crash can leave the last record unfinished. Nobody was shown that one, so it's left out.
-pub fn replay(records: [u8], edit night: Night) -> Replayed {
-  var replayed = Replayed {}, rest = records, has_met_damage = false
-  while rest.cut('\n') is (line, some(after)) {
-    rest = after
-    (scan, instruction) = fields(line) else {
-      has_met_damage = true
-      continue
-    }
+// Whether a line that begins at this offset in the file has only zeros in its first sector. A power
+// cut leaves that when the sector with the end of a record reaches the disk first.
+fn has_lost_its_start(line: [u8], offset: Int) -> Bool {
+  lost = sector_size - offset % sector_size
+  lost < line.size and line[..lost].all(byte => byte == 0)
+}
 
-    if has_met_damage { fail Unusable.damaged }
+// Returns the records, which begin at this offset in the file, without a last one that a crash left
+// unfinished. Nobody was shown that one. Any other damage may be to a case that has been put out,
+// so it's left in for `replay` to refuse.
+pub fn finished(records: [u8], offset: Size) -> [u8] {
+  if records.is_empty() { return records }
 
-    answer = night.answer(Scan.parse(scan)) catch _ { fail Unusable.disagrees }
-    if answer.case.instruction.text().bytes != instruction { fail Unusable.disagrees }
-    replayed = Replayed { cases: replayed.cases + 1, size: records.size - rest.size }
+  last = records.size - 1
+  start = records[..last].find_last('\n').map(at => at + 1) else 0
+  if records[last] == '\n' {
+    is_torn = has_lost_its_start(records[start..], offset + start)
+    return if is_torn { records[..start] } else { records }
   }
 
-  replayed
+  // A record that lacks only its newline may have been shown, and it's always safe to keep one.
+  if fields(records[start..]) is not none { return records }
+  if fields(records[start..last]) is not none { return records[..last] }
+  records[..start]
+}
+
+// Answers each recorded scan again, which claims its space unless the night already has that case.
+// Returns how many records there were.
+pub fn replay(records: [u8], edit night: Night) -> Int {
+  if records.is_empty() { return 0 }
+
+  var cases = 0
+  for line in (records.strip_suffix("\n") else records).split('\n') {
+    (scan, instruction) = fields(line) else fail Unusable.damaged
+    answer = night.answer(Scan.parse(scan)) catch _ { fail Unusable.disagrees }
+    if answer.case.instruction.text().bytes != instruction { fail Unusable.disagrees }
+    cases += 1
+  }
+
+  cases
 }

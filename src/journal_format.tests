@@ -9,29 +9,55 @@ fn records_of(lines: [Str]) -> List<Text> {
   lines.map(line => record(night.answer(Scan.parse(line)).case))
 }
 
-fn replay_anew(records: [u8]) -> Replayed {
+// Returns how many cases a restart finds in records that begin at this offset in the file.
+fn replay_anew(records: [u8], offset: Size = 0) -> Int {
   var night = Night(files.parse())
-  replay(records, edit night)
+  replay(finished(records, offset), edit night)
 }
 
 test "replaying claims the same space again, once" {
   records = records_of(["C1 P 4", "-> P 3 2027-01-20"]).join("")
   var night = Night(files.parse())
-  for _ in 0..2 {
-    expect replay(records, edit night) == Replayed { cases: 2, size: records.size }
-  }
+  for _ in 0..2 { expect replay(records, edit night) == 2 }
 
   expect night.answer(Scan.parse("C3 P 4")).text() == "C3 P 4 -> 3 to shelf S, 1 to back room"
 }
 
-test "a last record that's cut short or garbled is left out" {
+test "a last record that's cut short is left out, even if zeros follow" {
   records = records_of(["C1 P 4", "C2 P 3"])
-  first = Replayed { cases: 1, size: records[0].size }
-  for at in 0..records[1].size {
-    expect replay_anew(records[0] + records[1][..at]) == first
-    var garbled = copy records[1].bytes
-    garbled[at] = 0
-    expect replay_anew(concat([records[0], garbled])) == first
+  for at in 0..records[1].size - 1 {
+    for zeros in [0, 1, records[1].size - at] {
+      torn = concat([records[0], records[1][..at], List.filled(zeros, u8(0))])
+      expect finished(torn, 0) == records[0].bytes and replay_anew(torn) == 1
+    }
+  }
+}
+
+test "a last record that lost its first sector is left out, but other zeros are damage" {
+  records = records_of(["C1 P 4", "C2 P 3"])
+  for zeros in 1..records[1].size {
+    torn = concat([records[0], List.filled(zeros, u8(0)), records[1][zeros..]])
+    offset = 1024 - records[0].size - zeros  // The zeros end just where a sector does.
+    expect finished(torn, offset) == records[0].bytes and replay_anew(torn, offset) == 1
+    expect replay_anew(torn, offset - 1) fails :damaged
+    expect replay_anew(concat([torn, records[0]]), offset) fails :damaged
+  }
+}
+
+test "a last record that lacks only its newline is kept" {
+  records = records_of(["C1 P 4", "C2 P 3"]).join("").trim_suffix("\n") + each("", "\u{0}", "x")
+  expect replay_anew(records) == 2
+}
+
+test "no case is forgotten when any one byte is changed or removed" {
+  records = records_of(["C1 P 4", "C2 P 3"]).join("")
+  for at in 0..records.size - 1 {
+    expect replay_anew(records[..at] + records[at + 1..]) fails :damaged
+    for byte in 0..256 {
+      var changed = copy records.bytes
+      changed[at] = u8(byte)
+      if changed != records.bytes { expect replay_anew(changed) fails :damaged }
+    }
   }
 }
 
@@ -43,6 +69,10 @@ test "damage before a whole record isn't a crash's work" {
 test "a record is refused if its case would now go elsewhere" {
   records = records_of(["C1 P 8", "C2 P 8"])
   expect replay_anew(records[1]) fails :disagrees
+}
+
+test "a record is refused if its code is already another case's" {
+  expect replay_anew(records_of(["C1 P 4"])[0] + records_of(["C1 P 3"])[0]) fails :disagrees
 }
 
 test "a header is for one set of store files" {

@@ -100,6 +100,8 @@ test "an instruction that can't be shown stops the run" with scenarios {
 
 const journaled = "store --journal night"
 
+fn journal_text() -> Text { read_file("night") else panic("a run begins its journal") }
+
 // Types a scan, and waits for its answer.
 fn expect_answer(process: HostProcess, scan: Str, instruction: Str) {
   process.type_text("{scan}\n")
@@ -148,7 +150,7 @@ test "whatever fails in a run and in its restart, each case ends up recorded onc
 test "an unfinished record is dropped, with a notice" with scenarios {
   with_store(() => {
     _ = run_command(journaled, input: "C1 BEANS 24")
-    whole = read_file("night") else panic("a run begins its journal")
+    whole = journal_text()
     write_file("night", whole[..whole.size - 5])
     expect run_command(journaled, input: "C1 BEANS 24") == CommandResult {
       stdout: "C1 BEANS 24 -> 24 to shelf A1\n",
@@ -156,6 +158,53 @@ test "an unfinished record is dropped, with a notice" with scenarios {
     }
 
     expect read_file("night") == whole
+  })
+}
+
+test "a damaged record of a case that was shown stops the run, and is left alone" with scenarios {
+  with_store(() => {
+    running = start_command(journaled)
+    expect_answer(running, "A BEANS 24", "24 to shelf A1")
+    _ = run_command(journaled, input: "B BEANS 24")
+    damaged = journal_text().replace("TOP1", "TOP2")
+    write_file("night", damaged)
+
+    stderr = "shelf-or-back-room: the --journal file is damaged\n"
+    expect run_command(journaled, input: "C BEANS 24") == CommandResult { exit_code: 2, stderr }
+    running.type_text("C BEANS 24\n")
+    expect running.wait_for_exit(1s) == 2 and running.stderr() == stderr
+    expect running.stdout() == "A BEANS 24 -> 24 to shelf A1\n"
+    expect journal_text() == damaged
+  })
+}
+
+test "a case keeps its space if its record loses its newline" with scenarios {
+  with_store(() => {
+    running = start_command(journaled)
+    expect_answer(running, "A BEANS 24", "24 to shelf A1")
+    _ = run_command(journaled, input: "B BEANS 24")
+    whole = journal_text()
+    write_file("night", whole.trim_suffix("\n") + each("", "x"))
+    if each(false, true) {
+      expect run_command(journaled) == CommandResult {}
+      expect journal_text() == whole
+    }
+
+    expect_answer(running, "C BEANS 6", "6 to ledge TOP1")
+    expect journal_text().starts_with(whole) and running.stderr() == ""
+  })
+}
+
+// A power cut can keep either of a record's two sectors without the other.
+test "the night goes on after a crash in a record that spans two sectors" with scenarios {
+  first = "{"A".repeat(360)} BEANS 24"
+  with_store(() => {
+    _ = run_command("store --journal undisturbed", input: "{first}\nB BEANS 24")
+    _ = run_command(journaled, input: first)
+    expect journal_text().size < 512
+    _ = simulate(() => run_command(journaled, input: "B BEANS 24"))
+    expect run_command(journaled, input: "B BEANS 24").exit_code == 0
+    expect read_file("night") == read_file("undisturbed") and journal_text().size > 512
   })
 }
 
@@ -183,7 +232,7 @@ test "a file that isn't tonight's journal is refused and left alone" with scenar
 test "a run stops if its journal loses cases" with scenarios {
   with_store(() => {
     _ = run_command(journaled)
-    header = read_file("night") else panic("a run begins its journal")
+    header = journal_text()
     process = start_command(journaled)
     expect_answer(process, "C1 BEANS 24", "24 to shelf A1")
     write_file("night", each("", header[..]))
