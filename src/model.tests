@@ -3,12 +3,13 @@
 
 type Side = Int where 2 <= it <= 4
 type Span = Int where 4 <= it <= 16
+type Width = Int where 4 <= it <= 32
 type Few = Int where 1 <= it <= 3
 type Day = Int where 1 <= it <= 4
 type OnShelf = Int where 0 <= it <= 6
 type InCase = Int where 1 <= it <= 12
 type Number = Int where 0 <= it <= 999
-type Sku = Int where 0 <= it <= 2  // Product 2 isn't listed.
+type Sku = Int where 0 <= it <= 4  // Product 4 isn't listed.
 
 table Climate | room: Str {
   ambient     | "back room"
@@ -24,9 +25,9 @@ table Fixture | word: Str {
 
 data Item { width: Side, height: Side, depth: Side, stack: Few, climate: Climate }
 data Row { units: OnShelf, facings: Few?, day: Day? }
-data Place { fixture: Fixture, width: Span, height: Span, depth: Span, rows: [Row?; 2] }
+data Place { fixture: Fixture, width: Width, height: Span, depth: Span, rows: [Row?; 4] }
 
-pub data World { items: [Item; 2], places: [Place; 4] }
+pub data World { items: [Item; 4], places: [Place; 4] }
 pub data Delivery { case: Number, sku: Sku, units: InCase, day: Day? }
 
 data Unit { place: Int, sku: Int, day: Day? }
@@ -38,6 +39,20 @@ fn date(day: Day?) -> Text {
 }
 
 pub fn Delivery.line(self) -> Text { "C{@case} P{@sku} {@units} {date(@day)}".trim() }
+
+// Returns the world with every product listed on every shelf. The shelves are low and shallow, so
+// that lanes fill quickly, and wide enough that they all begin with free width to compete for.
+pub fn World.crowded(self) -> World {
+  var world = copy self
+  for edit place in world.places {
+    (place.width, place.height, place.depth) = (16 + place.width / 2, 4, 4 + place.depth / 4)
+    for edit row in place.rows {
+      row = Row { units: (row?.units else 0) % 2, facings: none, day: row?.day }
+    }
+  }
+
+  world
+}
 
 pub fn Model.new(world: World) -> Model {
   var units = List<Unit>()

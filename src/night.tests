@@ -41,7 +41,7 @@ test "a code that comes again with other contents is refused, and claims nothing
 }
 
 // Every case is scanned twice.
-test "a whole night matches the model" (world: World, deliveries: [Delivery; 12]) {
+fn expect_same_as_model(world: World, deliveries: [Delivery]) {
   var model = Model(world)
   (products, shelves, counts) = model.files()
   var night = Night(StoreFiles { products, shelves, counts }.parse())
@@ -54,4 +54,17 @@ test "a whole night matches the model" (world: World, deliveries: [Delivery; 12]
       }
     }
   }
+}
+
+test "a whole night matches the model" (world: World, deliveries: [Delivery; 24]) {
+  expect_same_as_model(world, deliveries)
+}
+
+test "so does one where four products compete for each shelf" (
+  world: World,
+  deliveries: [Delivery; 24],
+) {
+  // Each gets a code of its own, so that they all need space.
+  cases = List.filled_by(deliveries.size, at => Delivery { ..deliveries[at], case: at })
+  expect_same_as_model(world.crowded(), cases)
 }
