@@ -81,6 +81,31 @@ pub spec fn Shelf.has_gained(self, before: Shelf, sku: Str, units: Int) -> Bool 
   }
 }
 
+// Whether this is `before` with one more slot, which holds just its count, and nothing else
+// changed.
+pub spec fn Shelf.has_new_slot(
+  self,
+  before: Shelf,
+  sku: Str,
+  product: Product,
+  facings: Quantity?,
+  counted: Counted,
+) -> Bool {
+  slot = @slots.get(sku) else return false
+  slot.product == product
+    and slot.facings == facings
+    and slot.counted == counted
+    and slot.units == counted
+    and not before.slots.has(sku)
+    and @kind == before.kind
+    and @inside == before.inside
+    and every key: Text { key == sku or @slots.get(key) == before.slots.get(key) }
+}
+
+pub spec fn is_within(unit: Dimensions, inside: Dimensions) -> Bool {
+  unit.width <= inside.width and unit.height <= inside.height and unit.depth <= inside.depth
+}
+
 fn Slot.lanes(self) -> Int { max(@units.ceil_div(@per_lane), @facings else 0) }
 
 fn Slot.width(self) -> i128 {
@@ -100,6 +125,10 @@ pub fn Shelf.is_large_enough(self, product: Product) -> Bool {
 
 // Gives a product a slot. A count may be more than fits, since it only reports what's there.
 pub fn Shelf.add_slot(edit self, sku: Str, product: Product, facings: Quantity?, counted: Counted) {
+  claim fails == ((old @slots).has(sku) or not is_within(product.unit, @inside))
+  claim if fails { identical(self, old self) }
+  claim if succeeds { @has_new_slot(old self, sku, product, facings, counted) }
+
   if @slots.has(sku) { fail Refusal.listed_twice }
   if not @is_large_enough(product) { fail Refusal.too_large }
 

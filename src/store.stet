@@ -4,7 +4,7 @@ import ./expiry { DatesOut }
 import ./instruction { Batch, Instruction, Stop, units_to }
 import ./product { Dimensions, Product, Quantity }
 import ./scan { Scan }
-import ./shelf { Counted, Kind, Shelf, Units }
+import ./shelf { Counted, Kind, Shelf, Units, is_within }
 
 pub type Store {
   pub readonly products: Map<Text, Product> = Map(),
@@ -20,6 +20,10 @@ pub type Store {
         and names.has(name)
     }
   }
+  // A case is offered only to shelves that exist.
+  claim every _, names in @shelves_by_sku {
+    every name in names { @shelves.has(name) }
+  }
 
 // How much of a product a shelf holds before the night's deliveries.
 pub data Count {
@@ -33,19 +37,66 @@ pub data Count {
 // Something that the store was told, and that contradicts the rest.
 pub data Mistake { message: Text }
 
-pub fn Store.new() -> Store { Store {} }
+pub fn Store.new() -> Store {
+  claim result.products.is_empty() and result.shelves.is_empty()
+
+  Store {}
+}
+
+// Whether every shelf but the named one is as it was, and no other has come or gone.
+spec fn Store.has_same_shelves_except(self, before: Store, name: Str) -> Bool {
+  every key: Text {
+    key == name or identical(@shelves.get(key), before.shelves.get(key))
+  }
+}
 
 pub fn Store.add_product(edit self, sku: Str, product: Product) {
+  claim fails == (old @products).has(sku)
+  claim if fails { identical(self, old self) } else { @products.get(sku) == product }
+  claim every key: Text { key == sku or @products.get(key) == (old @products).get(key) }
+  claim identical(self, Store { ..old self, products: @products })
+
   if @products.has(sku) { fail Mistake { message: "product {sku} is listed twice" } }
   @products[sku] = product
 }
 
 pub fn Store.add_shelf(edit self, name: Str, kind: Kind, inside: Dimensions) {
+  claim fails == (old @shelves).has(name)
+  claim if fails { identical(self, old self) }
+  claim if succeeds {
+    @shelves.get(name) is some(shelf)
+      and shelf.kind == kind
+      and shelf.inside == inside
+      and shelf.slots.is_empty()
+  }
+
+  claim @has_same_shelves_except(old self, name)
+  claim identical(self, Store { ..old self, shelves: @shelves })
+
   if @shelves.has(name) { fail Mistake { message: "shelf {name} is listed twice" } }
   @shelves[name] = Shelf(kind, inside)
 }
 
 pub fn Store.add_count(edit self, count: Count) {
+  // A count is accepted unless it contradicts the rest.
+  claim succeeds
+    == (@products.get(count.sku) is some(listed)
+      and (old @shelves).get(count.shelf) is some(before)
+      and not before.slots.has(count.sku)
+      and is_within(listed.unit, before.inside))
+
+  claim if fails { identical(self, old self) }
+
+  // The product's slot begins with the count and the facings that were given.
+  claim if succeeds {
+    @products.get(count.sku) is some(listed)
+      and (old @shelves).get(count.shelf) is some(before)
+      and @shelves.get(count.shelf) is some(after)
+      and after.has_new_slot(before, count.sku, listed, count.facings, count.units)
+  }
+
+  claim @has_same_shelves_except(old self, count.shelf) and identical(@products, old @products)
+
   product = @products.get(count.sku) else fail Mistake { message: "there's no product {count.sku}" }
   edit shelf = @shelves.get(count.shelf)
     else fail Mistake { message: "there's no shelf {count.shelf}" }
