@@ -10,7 +10,7 @@ pub type Store {
   pub readonly products: Map<Text, Product> = Map(),
   pub readonly shelves: Map<Text, Shelf> = Map(),
   shelves_by_sku: Map<Text, List<Text>> = Map(),
-  dates_out: DatesOut = DatesOut(),
+  pub readonly dates_out: DatesOut = DatesOut(),
 }
   // Each slot agrees with the list of products, and can be found from its SKU.
   claim every name, shelf in @shelves {
@@ -39,6 +39,7 @@ pub data Mistake { message: Text }
 
 pub fn Store.new() -> Store {
   claim result.products.is_empty() and result.shelves.is_empty()
+  claim every sku: Text, batch: Batch { not result.dates_out.has(sku, batch) }
 
   Store {}
 }
@@ -97,6 +98,20 @@ pub fn Store.add_count(edit self, count: Count) {
 
   claim @has_same_shelves_except(old self, count.shelf) and identical(@products, old @products)
 
+  // Dated units on a home shelf or a display are now out, and nothing else is new.
+  claim if succeeds {
+    every sku: Text, batch: Batch {
+      @dates_out.has(sku, batch)
+        == ((old @dates_out).has(sku, batch)
+          or (sku == count.sku
+            and count.units > 0
+            and count.expires == batch.expires
+            and batch.shelf == count.shelf
+            and @shelves.get(count.shelf)?.kind == batch.kind
+            and batch.kind != :overhead))
+    }
+  }
+
   product = @products.get(count.sku) else fail Mistake { message: "there's no product {count.sku}" }
   edit shelf = @shelves.get(count.shelf)
     else fail Mistake { message: "there's no shelf {count.shelf}" }
@@ -143,6 +158,14 @@ fn share_for(shelf: Shelf, scan: Scan, left: Size) -> Size {
   }
 }
 
+// Whether a case with these stops puts this batch of the product on the sales floor.
+pub spec fn puts_out(scan: Scan, stops: [Stop], sku: Str, batch: Batch) -> Bool {
+  sku == scan.sku
+    and scan.expires == batch.expires
+    and batch.kind != :overhead
+    and any stop in stops { stop.shelf == batch.shelf and stop.kind == batch.kind }
+}
+
 // Decides where a case goes, and claims that space.
 pub fn Store.place(edit self, scan: Scan) -> Instruction {
   // Every unit is sent somewhere.
@@ -168,6 +191,18 @@ pub fn Store.place(edit self, scan: Scan) -> Instruction {
   // The back room gets nothing if any shelf could take the whole case.
   claim every _, shelf in old @shelves {
     if shelf.could_take(scan.sku, scan.units) { result.back_room_units == 0 }
+  }
+
+  // The case is warned about exactly when it expires before stock that's already out.
+  claim match scan.expires {
+    some(date) => (old @dates_out).calls_for(result.outlasted_by, scan.sku, date)
+    none => result.outlasted_by is none
+  }
+
+  // What it sends to the sales floor is now out, and nothing else is new.
+  claim every sku: Text, batch: Batch {
+    @dates_out.has(sku, batch)
+      == ((old @dates_out).has(sku, batch) or puts_out(scan, result.stops, sku, batch))
   }
 
   claim identical(@products, old @products)
@@ -198,7 +233,13 @@ pub fn Store.place(edit self, scan: Scan) -> Instruction {
 
   if scan.expires is some(expires) {
     instruction.outlasted_by = @dates_out.later_than(scan.sku, expires)
-    for stop in instruction.stops {
+    for at, stop in instruction.stops {
+      invariant every sku: Text, batch: Batch {
+        @dates_out.has(sku, batch)
+          == ((old @dates_out).has(sku, batch)
+            or puts_out(scan, instruction.stops[..at], sku, batch))
+      }
+
       @dates_out.add(scan.sku, Batch { kind: stop.kind, shelf: stop.shelf, expires })
     }
   }
