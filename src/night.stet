@@ -1,27 +1,84 @@
 // One night's cases, so that each claims its space only once.
-import ./instruction { Instruction, units_to }
+import ./instruction { Batch, Instruction, units_to }
 import ./scan { Scan }
-import ./store { Store }
+import ./shelf { Slot }
+import ./store { Store, puts_out }
 
 pub data Case { scan: Scan, instruction: Instruction }
 
-pub type Night { pub readonly store: Store, pub readonly cases: Map<Text, Case> = Map() }
+pub type Night {
+  pub readonly store: Store,
+  pub readonly cases: Map<Text, Case> = Map(),
+  pub readonly opening: ProofOnly<Store>,  // The store as it was before the first case.
+}
+  claim every code, case in @cases { case.scan.case == code }
   // Each case's instruction accounts for all of its units.
   claim every _, case in @cases {
     case.instruction.stops.sum(stop => stop.units) + case.instruction.back_room_units
       == case.scan.units
   }
+  // Every instruction is still safe to follow, whatever came after it.
+  claim every _, case in @cases { is_safe(case, @store) }
+  claim identical(@store.products, @opening.products)
+  claim every name, _ in @store.shelves { @opening.shelves.has(name) }
+  // Each place holds what it began with and what the cases send it, once each.
+  claim every name, before in @opening.shelves {
+    @store.shelves.get(name) is some(shelf)
+      and shelf.kind == before.kind
+      and shelf.inside == before.inside
+      and every sku: Text {
+        match (before.slots.get(sku), shelf.slots.get(sku)) {
+          (some(was), some(now)) => now == Slot { ..was, units: now.units }
+            and now.units == was.units + units_sent(@cases.values(), sku, name)
+          (none, none) => true
+          else => false
+        }
+      }
+  }
+  // What's out is what was out at first, and what the cases put out.
+  claim every sku: Text, batch: Batch {
+    @store.dates_out.has(sku, batch)
+      == (@opening.dates_out.has(sku, batch)
+        or any _, case in @cases { puts_out(case.scan, case.instruction.stops, sku, batch) })
+  }
   // A case that has been answered is never forgotten or given another instruction.
   claim every method {
     every code, case in old @cases { @cases.get(code) == case }
   }
+  claim every method { identical(@opening, old @opening) }
+
+// Whether each stop is a real place of the kind that's shown, where the product and all else fits,
+// and isn't overhead if the product is chilled or frozen.
+pub spec fn is_safe(case: Case, store: Store) -> Bool {
+  every stop in case.instruction.stops {
+    store.shelves.get(stop.shelf) is some(shelf)
+      and shelf.kind == stop.kind
+      and shelf.would_fit(case.scan.sku, 0)
+      and store.products.get(case.scan.sku) is some(product)
+      and (product.storage == :ambient or shelf.kind != :overhead)
+  }
+}
+
+// Whether the case has a warning exactly if it expires before stock that's out.
+pub spec fn is_rightly_warned(case: Case, store: Store) -> Bool {
+  date = case.scan.expires else return case.instruction.outlasted_by is none
+  store.dates_out.calls_for(case.instruction.outlasted_by, case.scan.sku, date)
+}
+
+spec fn units_sent(cases: [Case], sku: Str, shelf: Str) -> Int {
+  cases.sum(case => if case.scan.sku == sku { units_to(case.instruction.stops, shelf) } else { 0 })
+}
 
 pub data Answer { case: Case, is_repeat: Bool }
 
 // A case's code was scanned before with other contents.
 pub data Conflict { first: Scan }
 
-pub fn Night.new(take store: Store) -> Night { Night { store } }
+pub fn Night.new(take store: Store) -> Night {
+  claim identical(result.opening, store) and result.cases.is_empty()
+
+  Night { opening: proof_only(store), store }
+}
 
 pub fn Night.answer(edit self, scan: Scan) -> Answer {
   // Only a scan that contradicts an earlier one is refused.
@@ -33,6 +90,26 @@ pub fn Night.answer(edit self, scan: Scan) -> Answer {
   }
 
   claim if succeeds { result.is_repeat == (old @cases).has(scan.case) }
+
+  claim if succeeds { is_safe(result.case, @store) }
+  claim if succeeds and not result.is_repeat { is_rightly_warned(result.case, @store) }
+
+  // Nobody unknowingly puts a case in front of one that went out earlier tonight and lasts longer.
+  claim if succeeds and not result.is_repeat and scan.expires is some(date) {
+    every _, earlier in old @cases {
+      if earlier.scan.sku == scan.sku and earlier.scan.expires is some(later) and later > date {
+        result.case.instruction.outlasted_by is not none
+          or every stop in earlier.instruction.stops { stop.kind == :overhead }
+      }
+    }
+  }
+
+  // The back room gets nothing if any shelf could take the whole case.
+  claim if succeeds and not result.is_repeat {
+    every _, shelf in (old @store).shelves {
+      if shelf.could_take(scan.sku, scan.units) { result.case.instruction.back_room_units == 0 }
+    }
+  }
 
   // A new case's space stays claimed for the cases that follow.
   claim if succeeds and not result.is_repeat {
@@ -48,6 +125,19 @@ pub fn Night.answer(edit self, scan: Scan) -> Answer {
   if @cases.get(scan.case) is some(first) {
     if first.scan != scan { fail Conflict { first: first.scan } }
     return Answer { case: first, is_repeat: true }
+  }
+
+  // What earlier cases sent to the sales floor is out.
+  prove every _, earlier in @cases {
+    every stop in earlier.instruction.stops {
+      if earlier.scan.expires is some(expires) and stop.kind != :overhead {
+        @store.dates_out.has(earlier.scan.sku, Batch {
+          kind: stop.kind,
+          shelf: stop.shelf,
+          expires,
+        })
+      }
+    }
   }
 
   case = Case { scan, instruction: @store.place(scan) }

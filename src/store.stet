@@ -205,6 +205,13 @@ pub fn Store.place(edit self, scan: Scan) -> Instruction {
       == ((old @dates_out).has(sku, batch) or puts_out(scan, result.stops, sku, batch))
   }
 
+  // A shelf is changed only if all that's on it then fits.
+  claim every name, shelf in old @shelves {
+    @shelves.get(name) is some(after) and (identical(after, shelf) or after.would_fit(scan.sku, 0))
+  }
+
+  claim every name, _ in @shelves { (old @shelves).has(name) }
+  claim result.storage == @products.get(scan.sku)?.storage
   claim identical(@products, old @products)
 
   var stops = List<Stop>(), left: Size = scan.units
