@@ -61,6 +61,13 @@ fn has_lost_its_start(line: [u8], offset: Int) -> Bool {
 // unfinished. Nobody was shown that one. Any other damage may be to a case that has been put out,
 // so it's left in for `replay` to refuse.
 pub fn finished(records: [u8], offset: Size) -> [u8] {
+  claim records.starts_with(result)
+
+  // A line that has its newline is dropped only if it's the last, and begins with a zero.
+  claim every at in result.size..records.size {
+    if records[at] == '\n' { at == records.size - 1 and records[result.size] == 0 }
+  }
+
   if records.is_empty() { return records }
 
   last = records.size - 1
@@ -76,13 +83,32 @@ pub fn finished(records: [u8], offset: Size) -> [u8] {
   records[..start]
 }
 
+spec fn has_case_of(night: Night, line: [u8]) -> Bool {
+  fields(line) is some((text, instruction))
+    and Scan.parse(text) returns scan
+    and night.cases.get(scan.case) is some(case)
+    and case.scan == scan
+    and case.instruction.text().bytes == instruction
+}
+
+// Whether every line is a whole record of a case that the night has, with the same instruction.
+pub spec fn has_cases_of(night: Night, records: [u8]) -> Bool {
+  records.is_empty()
+    or every line in without_last_newline(records).parts('\n') { has_case_of(night, line) }
+}
+
+fn without_last_newline(records: [u8]) -> [u8] { records.strip_suffix("\n") else records }
+
 // Answers each recorded scan again, which claims its space unless the night already has that case.
 // Returns how many records there were.
 pub fn replay(records: [u8], edit night: Night) -> Int {
+  claim if succeeds { has_cases_of(night, records) }
+  claim night.follows(old night)
+
   if records.is_empty() { return 0 }
 
   var cases = 0
-  for line in (records.strip_suffix("\n") else records).split('\n') {
+  for line in without_last_newline(records).split('\n') {
     (scan, instruction) = fields(line) else fail Unusable.damaged
     answer = night.answer(Scan.parse(scan)) catch _ { fail Unusable.disagrees }
     if answer.case.instruction.text().bytes != instruction { fail Unusable.disagrees }

@@ -42,10 +42,13 @@ pub type Night {
         or any _, case in @cases { puts_out(case.scan, case.instruction.stops, sku, batch) })
   }
   // A case that has been answered is never forgotten or given another instruction.
-  claim every method {
-    every code, case in old @cases { @cases.get(code) == case }
-  }
-  claim every method { identical(@opening, old @opening) }
+  claim every method { @follows(old self) }
+
+// Whether this is the same night as `before`, and still has all of its cases.
+pub spec fn Night.follows(self, before: Night) -> Bool {
+  identical(@opening, before.opening)
+    and every code, case in before.cases { @cases.get(code) == case }
+}
 
 // Whether each stop is a real place of the kind that's shown, where the product and all else fits,
 // and isn't overhead if the product is chilled or frozen.
