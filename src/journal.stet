@@ -1,15 +1,33 @@
 // Keeps a night's cases in a file, so that they outlast a restart and several scanners can share
 // them. Runs take turns at the file, and each turn begins by replaying what the others have added.
 import io
-import ./journal_format { Unusable, after_header, finished, record, replay }
-import ./night { Answer, Night }
+import ./journal_format { Unusable, after_header, finished, has_cases_of, record, replay }
+import ./night { Answer, Night, is_rightly_warned, is_safe }
 import ./scan { Scan }
 
-// `end` is where the last record that this run has replayed or added ends.
-pub type Journal { path: Path, header: Text, end: Size = 0, bookmark: io.Bookmark? = none }
+// A bookmark is taken only when the file ends with a whole record, and the night has all its cases.
+pub type Journal { path: Path, header: Text, bookmark: io.Bookmark? = none }
+
+// Whether this call took a turn, read all that was new to the end of the file, and gave the night
+// each finished record's case. That takes the Appender's word for what's new.
+spec fn has_caught_up(night: Night, header: Str) -> Bool {
+  any io.open_appender(_, _, _, _) returned turn {
+    turn.change is :same or any io.File.read_exact(_, start, _) returned some(contents) {
+      start + contents.size >= turn.size and match turn.change {
+        :grown(from) => start == from and has_cases_of(night, finished(contents, from))
+        else => start == 0
+          and contents.starts_with(header)
+          and has_cases_of(night, finished(contents[header.size..], header.size))
+      }
+    }
+  }
+}
 
 // Begins a journal, or else brings the night up to date with the one that's there.
 pub fn Journal.open(take path: Path, take header: Text, edit night: Night) -> Journal {
+  claim night.follows(old night)
+  claim if succeeds { has_caught_up(night, result.header) }
+
   // Saving it whole means that a crash can't leave half a header.
   if not io.exists(path) {
     io.save_new(path, header) catch io.Error { reason: :exists, .. } {}
@@ -25,6 +43,49 @@ pub fn Journal.open(take path: Path, take header: Text, edit night: Night) -> Jo
 // crash could erase. After a failure of the journal itself, the night is ahead of it and has to
 // end.
 pub fn Journal.answer(edit self, edit night: Night, scan: Scan) -> Answer {
+  // The answer is the night's, given in a single turn at the file, once it has everyone's cases.
+  claim io.open_appender.calls.size <= 1
+  claim before io.open_appender(path, _, _, _) { path == old @path }
+  claim if succeeds { has_caught_up(night, @header) }
+  claim if succeeds {
+    last Night.answer(_, asked) returned given and asked == scan and given == result
+  }
+
+  claim if succeeds {
+    result.case.scan == scan and night.cases.get(scan.case) == result.case
+  }
+
+  claim if succeeds { is_safe(result.case, night.store) }
+  claim if succeeds and not result.is_repeat { is_rightly_warned(result.case, night.store) }
+
+  // No case is forgotten, and one that the night already had gets the same instruction.
+  claim night.follows(old night)
+  claim if succeeds and (old night).cases.get(scan.case) is some(first) {
+    result.is_repeat and result.case == first
+  }
+
+  // A new case is recorded, and all that was read or added is synced.
+  claim if succeeds and not result.is_repeat {
+    last io.Appender.add(_, added) returned _ and added == record(result.case).bytes
+  }
+
+  claim if succeeds {
+    after io.Appender.add(_, _) returned _ { io.Appender.sync returned _ }
+  }
+
+  claim if succeeds {
+    after io.File.read_exact(_, _, _) returned _ { io.Appender.sync returned _ }
+  }
+
+  // Nothing else is recorded, so a repeat or a refused scan leaves no trace.
+  claim before io.Appender.add(_, added) {
+    added == (old @header).bytes
+      or added == "\n".bytes
+      or (last Night.answer returned given
+        and not given.is_repeat
+        and added == record(given.case).bytes)
+  }
+
   var turn = @take_turn(edit night)
   answer = night.answer(scan) catch conflict {
     @bookmark = turn.into_bookmark()  // Without one, the next turn would replay the whole file.
@@ -34,7 +95,6 @@ pub fn Journal.answer(edit self, edit night: Night, scan: Scan) -> Answer {
   if not answer.is_repeat {
     turn.add(record(answer.case))
     turn.sync()
-    @end = turn.size
   }
 
   @bookmark = turn.into_bookmark()
@@ -42,24 +102,28 @@ pub fn Journal.answer(edit self, edit night: Night, scan: Scan) -> Answer {
 }
 
 fn Journal.take_turn(edit self, edit night: Night) -> io.Appender {
+  // Only what follows the finished records is ever cut off.
+  claim before io.Appender.cut_to(_, size) {
+    last finished(_, offset) returned records and size == offset + records.size
+  }
+
   var turn = io.open_appender(@path, @bookmark.take())
   match turn.change {
     :same => return turn
-    :grown(_) => @replay_new(edit turn, edit night)
+    :grown(from) => replay_new(edit turn, from, edit night)
     :other => @replay_all(edit turn, edit night)
   }
 
   // The run that added those records may have been killed before it could sync them.
   turn.sync()
-  @end = turn.size
   turn
 }
 
-fn Journal.replay_new(self, edit turn: io.Appender, edit night: Night) {
-  contents = read_from(turn, @end)
-  records = finished(contents, @end)
+fn replay_new(edit turn: io.Appender, from: Size, edit night: Night) {
+  contents = read_from(turn, from)
+  records = finished(contents, from)
   _ = replay(records, edit night)
-  end_after(edit turn, @end, records)
+  end_after(edit turn, from, records)
 }
 
 fn Journal.replay_all(self, edit turn: io.Appender, edit night: Night) {
