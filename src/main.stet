@@ -6,12 +6,20 @@ import io
 import system
 import ./journal { Journal }
 import ./journal_format { Unusable }
-import ./night { Answer, Conflict, Night }
+import ./night { Answer, Conflict, Night, is_rightly_warned, is_safe }
 import ./scan { Scan, Unreadable }
 import ./store { Store }
 import ./store_files { Invalid, StoreFiles }
 
 const program = "shelf-or-back-room"
+
+// Nothing is shown but the answer to the latest line, and no file is written but by the journal.
+claim before io.write_stdout(shown) {
+  last answer_line returned some(answer) and shown == "{answer.text()}\n".bytes
+}
+
+claim never uses Stdout except [io.write_stdout, cli.read, cli.report]
+claim never uses files except [files.read, Journal.open, Journal.answer]
 
 // Tells a night stocker where each delivery case goes. Each line of standard input is a scan:
 // CASE SKU UNITS [EXPIRES], such as C104 MILK 18 2027-01-15.
@@ -50,6 +58,27 @@ fn warn_of_overfull_shelves(store: Store) {
 
 // Returns none if the scan is refused, after saying why.
 fn answer_line(line: [u8], number: Int, edit night: Night, edit journal: Journal?) -> Answer? {
+  claim night.follows(old night) and (journal is none) == (old journal is none)
+  claim if succeeds and result is some(answer) {
+    Scan.parse(line) returns scanned
+      and answer.case.scan == scanned
+      and night.cases.get(scanned.case) == answer.case
+      and is_safe(answer.case, night.store)
+      and (answer.is_repeat or is_rightly_warned(answer.case, night.store))
+  }
+
+  claim if succeeds and result is some(answer) and journal is not none {
+    last Journal.answer returned given and given == answer
+  }
+
+  // A scan is refused only if it can't be read, or contradicts an earlier one.
+  claim if succeeds and result is none { Scan.parse failed _ or Night.answer failed _ }
+
+  // After a failure of the journal, the night may be ahead of it.
+  claim if succeeds {
+    not (Journal.answer failed io.Error) and not (Journal.answer failed Unusable)
+  }
+
   {
     scan = Scan.parse(line)
     if edit journal is some(file) { file.answer(edit night, scan) } else { night.answer(scan) }
@@ -67,6 +96,11 @@ fn answer_line(line: [u8], number: Int, edit night: Night, edit journal: Journal
 }
 
 fn run(options: Options) -> Outcome {
+  // There's one night, and if a journal was asked for, it gives every answer.
+  claim Night.new.calls.size <= 1
+  claim before answer_line(_, _, _, given) { (given is none) == (options.journal is none) }
+  claim before answer_line(_, _, _, _) { answer_line never failed }
+
   files = read_store_files(options.store.path())
   var night = Night(files.parse()), journal: Journal? = none
   if options.journal is some(file) {
