@@ -1,8 +1,9 @@
 // These tests run the real main on a simulated machine.
 import server/scenarios {
   CommandResult, HostProcess, becomes_true, check_concurrent, read_file, run_command, start_command,
-  write_file,
+  write_file, power_loss,
 }
+import ./model { Delivery, Model, World }
 
 const products: Str = embed "../example/products.csv"
 const shelves: Str = embed "../example/shelves.csv"
@@ -251,4 +252,52 @@ test "an instruction that was shown outlasts any crash" with scenarios {
     expect again.exit_code == 0
     for line in shown.lines() { expect again.stdout.contains("{line} | already scanned\n") }
   })
+}
+
+type Scanner = Int where 0 <= it <= 2
+type Mishap = nothing | killed | power_cut
+data Turn { scanner: Scanner, delivery: Delivery, mishap: Mishap }
+
+// Every case is scanned twice, the second time by another scanner.
+test "three scanners that restart at any time answer as one model does" (
+  world: World,
+  turns: [Turn; 8],
+) with scenarios {
+  var model = Model(world.crowded())
+  (product_rows, shelf_rows, count_rows) = model.files()
+  with_store(() => {
+    write_file("store/products.csv", product_rows)
+    write_file("store/shelves.csv", shelf_rows)
+    write_file("store/counts.csv", count_rows)
+    var scanners = List.filled_by(3, _ => start_command(journaled))
+    for round in 0..2 {
+      for turn in turns {
+        at = (turn.scanner + round) % 3
+        expect_as_model(scanners[at], turn.delivery, edit model)
+        match turn.mishap {
+          :nothing => {}
+          :killed => {
+            scanners[at].signal(:kill)
+            scanners[at] = start_command(journaled)
+          }
+          :power_cut => {
+            power_loss()
+            scanners = List.filled_by(3, _ => start_command(journaled))
+          }
+        }
+      }
+    }
+  })
+}
+
+fn expect_as_model(scanner: HostProcess, delivery: Delivery, edit model: Model) {
+  (shown, complaints) = (scanner.stdout(), scanner.stderr())
+  scanner.type_text("{delivery.line()}\n")
+  expect becomes_true(1s, () => scanner.stdout() != shown or scanner.stderr() != complaints)
+  if model.answer(delivery) is some(line) {
+    expect scanner.stdout() == "{shown}{line}\n" and scanner.stderr() == complaints
+  } else {
+    expect scanner.stdout() == shown
+    expect scanner.stderr()[complaints.size..].contains("already scanned as C{delivery.case} ")
+  }
 }
