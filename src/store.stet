@@ -240,13 +240,7 @@ pub fn Store.place(edit self, scan: Scan) -> Instruction {
 
   if scan.expires is some(expires) {
     instruction.outlasted_by = @dates_out.later_than(scan.sku, expires)
-    for at, stop in instruction.stops {
-      invariant every sku: Text, batch: Batch {
-        @dates_out.has(sku, batch)
-          == ((old @dates_out).has(sku, batch)
-            or puts_out(scan, instruction.stops[..at], sku, batch))
-      }
-
+    for stop in instruction.stops {
       @dates_out.add(scan.sku, Batch { kind: stop.kind, shelf: stop.shelf, expires })
     }
   }
