@@ -8,6 +8,10 @@ SPEC.md leaves these open. Each has the answer that the program gives today.
 - **What is "already out"?** The product's stock on home shelves and displays, including tonight's
   earlier cases, but not on ledges. A case is warned about if it expires before any of that stock.
 - **What if a case's code comes again with other contents?** That scan is refused, and the first stands.
+- **What if the journal's last record is damaged?** It may have been shown, so the run stops, unless
+  the damage looks just like a crash's (see the last rules below). So a file whose end is later cut
+  off or zeroed still loses those cases at a restart. And a power cut that leaves other damage, such
+  as a hole in the middle of a record of over 512 bytes, stops the run although nothing was lost.
 
 ## Rules that must always hold
 1. Every unit in a case is sent somewhere, and no more than the case holds.
@@ -16,6 +20,8 @@ SPEC.md leaves these open. Each has the answer that the program gives today.
 4. Scanning a case again repeats its instruction, and claims no more space.
 5. I'm warned when a case expires sooner than stock that's already out.
 6. I'm not sent to the back room with a case that would all fit on one of its shelves.
+
+With a journal, these hold across restarts and between scanners too.
 
 ## Other rules that a user would notice
 - Places of the same kind are tried in the order of their rows in counts.csv.
