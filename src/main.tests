@@ -65,6 +65,14 @@ test "a bad scan is reported, and the night goes on" with scenarios {
   })
 }
 
+test "a case is a repeat in joined files that each begin with a byte-order mark" with scenarios {
+  with_store(() => {
+    expect run_command("store", input: "\u{feff}C1 BEANS 12\r\n".repeat(2)) == CommandResult {
+      stdout: "C1 BEANS 12 -> 12 to shelf A1\nC1 BEANS 12 -> 12 to shelf A1 | already scanned\n",
+    }
+  })
+}
+
 test "an overfull shelf is reported at the start" with scenarios {
   with_store(() => {
     write_file("store/counts.csv", counts.replace("A1,COLA,22", "A1,COLA,220"))
