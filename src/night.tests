@@ -1,3 +1,4 @@
+import unicode
 import ./model { Delivery, Model, World }
 import ./product { Dimensions, Product }
 import ./store { Count }
@@ -22,6 +23,20 @@ test "a second scan repeats the instruction, and leaves the space for the next c
   expect night.told("C2 P 5") == "C2 P 5 -> 5 to shelf S"
   expect night.told("C3 P 5") == "C3 P 5 -> 5 to back room"
   expect night.told("C1 P 5") == "C1 P 5 -> 5 to shelf S | already scanned"
+}
+
+test "no character that can't be seen makes a repeat claim more space" {
+  line = "C1 P 5"
+  var night = quiet_night()
+  _ = night.told(line)
+  for number in 0..=0x10ffff {
+    char = Char.of(u32(number)) else continue
+    if not char.is_space() and not unicode.is_default_ignorable(char) { continue }
+    for at in 0..=line.size {
+      scan = Scan.parse("{line[..at]}{char}{line[at..]}") catch _ { continue }
+      expect night.answer(scan).is_repeat
+    }
+  }
 }
 
 test "a repeat has the first scan's warning, and no new one" {
