@@ -36,7 +36,8 @@ With a journal, these hold across restarts and between scanners too.
 - An unknown product goes to the back room, with a warning to check whether it has to be kept cold.
 - An expiry warning names the place with the latest date, and never changes where the case goes.
   Stock with no date causes none. Dates aren't compared with today's.
-- Codes are single words, and their case matters. Blank lines are skipped.
+- Codes are single words with no invisible characters, and their case matters. Blank lines are
+  skipped, and so is a byte-order mark at the start of a scan.
 - A size is at most 1,000,000 mm and a quantity at most 1,000,000,000, so that nothing overflows.
 - An instruction is shown only after it's safely in the journal, if there is one. If the journal or
   the output can't be written, the run stops.

@@ -49,7 +49,7 @@ test "a bad cell is refused, with its line and column" {
   expect with_product("Q,1,1,1,,")
     == "products.csv: storage: is empty, but must be one of the allowed values (ambient, chilled, frozen), on line 3"
   expect with_product("Q R,1,1,1,ambient,")
-    == "products.csv: sku: must be one word, with no control characters, on line 3"
+    == "products.csv: sku: must be one word, with no control or invisible characters, on line 3"
   expect with_shelf("T,attic,1,1,1")
     == "shelves.csv: kind: must be one of the allowed values (home, promotion, overhead), on line 3"
   expect with_count("S,P,-1,,") == "counts.csv: units: must be 0 to 1000000000, on line 3"
