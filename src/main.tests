@@ -262,6 +262,36 @@ test "an instruction that was shown outlasts any crash" with scenarios {
   })
 }
 
+// Scans a case while the disk fails to save its record, and the run can't take the record back.
+// It then reads back like any other, but no later sync of that file saves it. The power is left
+// on, so that the caller can cut it after a restart.
+fn leave_unsaved_record(process: HostProcess, scan: Str, failed_cut: Str) {
+  simulate(
+    except: [:power_loss],
+    replay: "error(Disk.sync_yielding, 1, failed(other)), {failed_cut}",
+    () => {
+      process.type_text("{scan}\n")
+      _ = process.wait_for_exit(1s)
+    },
+  )
+
+  expect journal_text().contains(scan) and not process.stdout().contains(scan)
+}
+
+const cut_fails: Str = "error(Disk.truncate_and_reopen, 1, failed(other))"
+
+test "a case that's scanned again after the disk failed keeps its space" with scenarios {
+  with_store(() => {
+    process = start_command(journaled)
+    expect_answer(process, "A COLA 2", "2 to shelf A1")
+    leave_unsaved_record(process, "B BEANS 24", cut_fails)
+    expect run_command(journaled, input: "B BEANS 24").stdout.contains("24 to shelf A1")
+    power_loss()
+    expect run_command(journaled, input: "C BEANS 24")
+      == CommandResult { stdout: "C BEANS 24 -> 6 to shelf A1, 18 to ledge TOP1\n" }
+  })
+}
+
 type Scanner = Int where 0 <= it <= 2
 type Mishap = nothing | killed | power_cut
 data Turn { scanner: Scanner, delivery: Delivery, mishap: Mishap }
