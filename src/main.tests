@@ -278,6 +278,7 @@ fn leave_unsaved_record(process: HostProcess, scan: Str, failed_cut: Str) {
   expect journal_text().contains(scan) and not process.stdout().contains(scan)
 }
 
+const repeat_mark: Str = " | already scanned"
 const cut_fails: Str = "error(Disk.truncate_and_reopen, 1, failed(other))"
 
 test "a case that's scanned again after the disk failed keeps its space" with scenarios {
@@ -289,6 +290,22 @@ test "a case that's scanned again after the disk failed keeps its space" with sc
     power_loss()
     expect run_command(journaled, input: "C BEANS 24")
       == CommandResult { stdout: "C BEANS 24 -> 6 to shelf A1, 18 to ledge TOP1\n" }
+  })
+}
+
+test "whatever a restart shows after the disk failed outlasts a power cut" with scenarios {
+  failed_cut = each(cut_fails, "crash(Disk.truncate_and_reopen, 1)")
+  unsaved = "{"B".repeat(each(1, 5000))} BEANS 24"  // The long one reaches a new block of the disk.
+  input = each(unsaved, "C BEANS 24", "C BEANS 24\nD COLA 8\n{unsaved}")
+  with_store(() => {
+    process = start_command(journaled)
+    expect_answer(process, "A COLA 2", "2 to shelf A1")
+    leave_unsaved_record(process, unsaved, failed_cut)
+    shown = run_command(journaled, input: input)
+    expect shown.exit_code == 0
+    power_loss()
+    repeats = shown.stdout.lines().map(line => "{line.trim_suffix(repeat_mark)}{repeat_mark}\n")
+    expect run_command(journaled, input: input) == CommandResult { stdout: repeats.join("") }
   })
 }
 
