@@ -41,6 +41,8 @@ With a journal, these hold across restarts and between scanners too.
 - A size is at most 1,000,000 mm and a quantity at most 1,000,000,000, so that nothing overflows.
 - An instruction is shown only after it's safely in the journal, if there is one. If the journal or
   the output can't be written, the run stops.
+- Each run begins by replacing the journal with a copy, in case the disk failed to save an earlier
+  run's last record. It doesn't if the file has a second hard link, or may not be replaced.
 - A journal is refused if the store's files have changed since it was begun, or if any of its
   records is damaged, even the last. It's then left as it is.
 - The exception is a last record that looks like a crash's work, which is dropped with a notice. It

@@ -1,5 +1,6 @@
 // Keeps a night's cases in a file, so that they outlast a restart and several scanners can share
 // them. Runs take turns at the file, and each turn begins by replaying what the others have added.
+import file_details
 import io
 import ./journal_format { Unusable, after_header, finished, has_cases_of, record, replay }
 import ./night { Answer, Night, is_rightly_warned, is_safe }
@@ -35,8 +36,18 @@ pub fn Journal.open(take path: Path, take header: Text, edit night: Night) -> Jo
 
   var journal = Journal { path, header }
   turn = journal.take_turn(edit night)
-  journal.bookmark = turn.into_bookmark()
+  journal.save_anew(turn)
   journal
+}
+
+// If the disk failed an earlier run, it may have left a record that reads back but that no sync
+// will ever save. Only a new copy of the file makes that one safe to show.
+fn Journal.save_anew(self, turn: io.Appender) {
+  // A scanner that uses another of the file's names would be left with the old copy.
+  if file_details.metadata_of(turn.file).links > 1 { return }
+
+  // A file that may be added to but not replaced, as in someone else's folder, is used as it is.
+  io.save(@path, read_from(turn, 0)) catch io.Error { reason: :denied | :busy, .. } {}
 }
 
 // Returns only once the case is safely on the disk, so that nobody acts on an instruction that a

@@ -1,7 +1,8 @@
 // These tests run the real main on a simulated machine.
+import file_details
 import server/scenarios {
   CommandResult, HostProcess, becomes_true, check_concurrent, read_file, run_command, start_command,
-  write_file, power_loss,
+  write_file, power_loss, main_host,
 }
 import ./model { Delivery, Model, World }
 
@@ -136,6 +137,20 @@ test "two scanners with one journal share the space" with scenarios {
     second.type_text("C1 BEANS 5\n")  // This one is refused.
     expect_answer(second, "C1 BEANS 24", "24 to shelf A1 | already scanned")
     expect_answer(first, "C3 BEANS 6", "6 to ledge TOP1")
+  })
+}
+
+test "a journal is still kept in a folder where it can't be replaced" with scenarios {
+  with_store(() => {
+    _ = run_command(journaled, input: "C1 BEANS 24")
+    main_host().edit_disk(disk => {
+      with Fs, Disk, FileInfo, FileControl = edit disk { file_details.chmod(".", 0o555) }
+    })
+
+    expect run_command("store --journal another").exit_code == 2
+    expect run_command(journaled, input: "C2 BEANS 24")
+      == CommandResult { stdout: "C2 BEANS 24 -> 6 to shelf A1, 18 to ledge TOP1\n" }
+    expect journal_text().contains("C2 BEANS 24")
   })
 }
 
