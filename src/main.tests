@@ -202,6 +202,25 @@ test "a damaged record of a case that was shown stops the run, and is left alone
   })
 }
 
+test "a journal that has lost many records isn't taken for one that's unfinished" with scenarios {
+  with_store(() => {
+    _ = run_command(journaled, input: List.filled_by(30, at => "C{at} BEANS 1\n").join(""))
+    whole = journal_text()
+    (header, some(records)) = whole.cut('\n') else panic("a journal has a header")
+    damaged = each(
+      whole[..512] + "\u{0}".repeat(whole.size - 512),
+      "{header}\n{records.replace("\n", "\r")}",
+    )
+    write_file("night", damaged)
+    expect run_command(journaled, input: "D BEANS 6") == CommandResult {
+      exit_code: 2,
+      stderr: "shelf-or-back-room: the --journal file is damaged\n",
+    }
+
+    expect journal_text() == damaged
+  })
+}
+
 test "a case keeps its space if its record loses its newline" with scenarios {
   with_store(() => {
     running = start_command(journaled)
