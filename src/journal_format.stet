@@ -63,6 +63,9 @@ fn has_lost_its_start(line: [u8], offset: Int) -> Bool {
 pub fn finished(records: [u8], offset: Size) -> [u8] {
   claim records.starts_with(result)
 
+  // However much is damaged, no more than this is ever taken for an unfinished record.
+  claim records.size - result.size <= 512
+
   // A line that has its newline is dropped only if it's the last, and begins with a zero.
   claim every at in result.size..records.size {
     if records[at] == '\n' { at == records.size - 1 and records[result.size] == 0 }

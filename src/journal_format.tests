@@ -61,6 +61,30 @@ test "no case is forgotten when any one byte is changed or removed" {
   }
 }
 
+test "an end that's more than a record, or other than it was written, isn't a crash's work" {
+  records = records_of(["C1 P 4", "C2 P 3"])
+  last = records[1].trim_suffix("\n")
+  instruction_start = last.size - "3 to shelf S".size
+  for at in instruction_start..=last.size {
+    // The zeros go past the record's end.
+    zeros = List.filled(last.size + 2 - at, u8(0))
+    expect replay_anew(concat([records[0], last[..at], zeros])) fails :damaged
+    if at == last.size { continue }
+
+    // It has lost its newline, and has a byte that was never written.
+    for byte in 1..256 {
+      changed = concat([records[0], last[..at], [u8(byte)], last[at + 1..]])
+      if u8(byte) != last[at] { expect replay_anew(changed) fails :damaged }
+    }
+  }
+
+  // A whole record has another after it, but no newline.
+  for size in 1..=last.size {
+    joined = "{records[0].trim_suffix("\n")}{each("\r", " ", "\u{0}")}{last[..size]}"
+    expect replay_anew(joined) fails :damaged
+  }
+}
+
 test "damage before a whole record isn't a crash's work" {
   records = records_of(["C1 P 4", "C2 P 3"])
   expect replay_anew(records[0].replace("P 4", "P 5") + records[1]) fails :damaged
