@@ -46,5 +46,6 @@ With a journal, these hold across restarts and between scanners too.
 - A journal is refused if the store's files have changed since it was begun, or if any of its
   records is damaged, even the last. It's then left as it is.
 - The exception is a last record that looks like a crash's work, which is dropped with a notice. It
-  breaks off before its end, or has only zeros up to the end of its first 512-byte sector.
+  breaks off before its end, or has only zeros up to the end of its first 512-byte sector. It's at
+  most 512 bytes long, and if its scan can be read, it agrees with the record that scan would get.
 - A last record that lacks only its newline is kept, and the newline is put back.

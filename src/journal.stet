@@ -2,7 +2,9 @@
 // them. Runs take turns at the file, and each turn begins by replaying what the others have added.
 import file_details
 import io
-import ./journal_format { Unusable, after_header, finished, has_cases_of, record, replay }
+import ./journal_format {
+  Unusable, after_header, check_unfinished, finished, has_cases_of, record, replay,
+}
 import ./night { Answer, Night, is_rightly_warned, is_safe }
 import ./scan { Scan }
 
@@ -113,10 +115,12 @@ pub fn Journal.answer(edit self, edit night: Night, scan: Scan) -> Answer {
 }
 
 fn Journal.take_turn(edit self, edit night: Night) -> io.Appender {
-  // Only what follows the finished records is ever cut off.
+  // Only what follows the finished records is ever cut off, and only once it has been checked.
   claim before io.Appender.cut_to(_, size) {
     last finished(_, offset) returned records and size == offset + records.size
   }
+
+  claim before io.Appender.cut_to(_, _) { check_unfinished returned _ }
 
   var turn = io.open_appender(@path, @bookmark.take())
   match turn.change {
@@ -134,6 +138,7 @@ fn replay_new(edit turn: io.Appender, from: Size, edit night: Night) {
   contents = read_from(turn, from)
   records = finished(contents, from)
   _ = replay(records, edit night)
+  check_unfinished(contents[records.size..], night)
   end_after(edit turn, from, records)
 }
 
@@ -147,6 +152,7 @@ fn Journal.replay_all(self, edit turn: io.Appender, edit night: Night) {
   records = finished(after_header(contents, @header), @header.size)
   cases = replay(records, edit night)
   if cases < night.cases.size { fail Unusable.lost_cases }
+  check_unfinished(contents[@header.size + records.size..], night)
   end_after(edit turn, @header.size, records)
 }
 

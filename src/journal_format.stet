@@ -50,6 +50,10 @@ fn fields(line: [u8]) -> ([u8], [u8])? {
 // A disk keeps or loses each piece of this many bytes as a whole.
 const sector_size = 512
 
+// A record is some 60 bytes long. An end that's longer than this is likelier to be many records
+// that were damaged together than one that was unfinished.
+const max_unfinished_size = 512
+
 // Whether a line that begins at this offset in the file has only zeros in its first sector. A power
 // cut leaves that when the sector with the end of a record reaches the disk first.
 fn has_lost_its_start(line: [u8], offset: Int) -> Bool {
@@ -57,9 +61,9 @@ fn has_lost_its_start(line: [u8], offset: Int) -> Bool {
   lost < line.size and line[..lost].all(byte => byte == 0)
 }
 
-// Returns the records, which begin at this offset in the file, without a last one that a crash left
-// unfinished. Nobody was shown that one. Any other damage may be to a case that has been put out,
-// so it's left in for `replay` to refuse.
+// Returns the records, which begin at this offset in the file, without a last one that a crash may
+// have left unfinished. Nobody was shown that one. Any other damage may be to a case that has been
+// put out, so it's left in for `replay` to refuse.
 pub fn finished(records: [u8], offset: Size) -> [u8] {
   claim records.starts_with(result)
 
@@ -75,6 +79,8 @@ pub fn finished(records: [u8], offset: Size) -> [u8] {
 
   last = records.size - 1
   start = records[..last].find_last('\n').map(at => at + 1) else 0
+  if records.size - start > max_unfinished_size { return records }
+
   if records[last] == '\n' {
     is_torn = has_lost_its_start(records[start..], offset + start)
     return if is_torn { records[..start] } else { records }
@@ -84,6 +90,21 @@ pub fn finished(records: [u8], offset: Size) -> [u8] {
   if fields(records[start..]) is not none { return records }
   if fields(records[start..last]) is not none { return records[..last] }
   records[..start]
+}
+
+// Refuses what `finished` left out, unless a crash could have made it of the night's next record.
+// If its scan is gone, there's nothing to compare it with.
+pub fn check_unfinished(end: [u8], night: Night) {
+  (_, some(body)) = end.cut('\t') else return
+  (scan, some(_)) = body.cut('\t') else return
+
+  var trial = copy night
+  answer = trial.answer(Scan.parse(scan)) catch _ { fail Unusable.damaged }
+  written = record(answer.case)
+  if end.size > written.size { fail Unusable.damaged }
+  for at, byte in end {
+    if byte != 0 and byte != written[at] { fail Unusable.damaged }
+  }
 }
 
 spec fn has_case_of(night: Night, line: [u8]) -> Bool {

@@ -12,7 +12,10 @@ fn records_of(lines: [Str]) -> List<Text> {
 // Returns how many cases a restart finds in records that begin at this offset in the file.
 fn replay_anew(records: [u8], offset: Size = 0) -> Int {
   var night = Night(files.parse())
-  replay(finished(records, offset), edit night)
+  kept = finished(records, offset)
+  cases = replay(kept, edit night)
+  check_unfinished(records[kept.size..], night)
+  cases
 }
 
 test "replaying claims the same space again, once" {
@@ -42,6 +45,13 @@ test "a last record that lost its first sector is left out, but other zeros are 
     expect replay_anew(torn, offset - 1) fails :damaged
     expect replay_anew(concat([torn, records[0]]), offset) fails :damaged
   }
+}
+
+test "a record that's too long to drop is still kept if it lacks only its newline" {
+  records = records_of(["{"C".repeat(600)} P 4"])[0]
+  expect replay_anew(records.trim_suffix("\n")) == 1
+  expect replay_anew(records[..512]) == 0
+  expect replay_anew(records[..513]) fails :damaged
 }
 
 test "a last record that lacks only its newline is kept" {
@@ -80,8 +90,9 @@ test "an end that's more than a record, or other than it was written, isn't a cr
 
   // A whole record has another after it, but no newline.
   for size in 1..=last.size {
-    joined = "{records[0].trim_suffix("\n")}{each("\r", " ", "\u{0}")}{last[..size]}"
-    expect replay_anew(joined) fails :damaged
+    for between in ["\r", " ", "\u{0}"] {
+      expect replay_anew(records[0].replace("\n", between) + last[..size]) fails :damaged
+    }
   }
 }
 
