@@ -286,6 +286,18 @@ test "a run stops if its journal loses cases" with scenarios {
   })
 }
 
+test "a record that's there twice doesn't hide one that's lost" with scenarios {
+  with_store(() => {
+    process = start_command(journaled)
+    expect_answer(process, "A COLA 2", "2 to shelf A1")
+    expect_answer(process, "B BEANS 24", "24 to shelf A1")
+    [header, first, _] = journal_text().lines() else panic("there's a header and two records")
+    write_file("night", "{header}\n{first}\n{first}\n")
+    process.type_text("C MILK 1\n")
+    expect process.wait_for_exit(1s) == 2
+  })
+}
+
 // The cases are scanned again in the other order, so a forgotten one would be sent somewhere else.
 test "an instruction that was shown outlasts any crash" with scenarios {
   with_store(() => {
