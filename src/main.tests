@@ -298,6 +298,22 @@ test "a record that's there twice doesn't hide one that's lost" with scenarios {
   })
 }
 
+test "a run goes on with a rewritten journal exactly if its cases are all there" with scenarios {
+  // Records 0 and 1 are this run's cases, 2 is someone else's, and 3 stands for no record.
+  kept = [each(0..4), each(0..4), each(0..4)]
+  with_store(() => {
+    process = start_command(journaled)
+    expect_answer(process, "A COLA 2", "2 to shelf A1")
+    expect_answer(process, "B BEANS 24", "24 to shelf A1")
+    _ = run_command(journaled, input: "C PEAS 10")
+    lines = journal_text().lines().map(line => "{line}\n")
+    write_file("night", lines[0] + kept.filter_map(at => lines.get(1 + at)).join(""))
+    process.type_text("D MILK 1\n")
+    process.close_input()
+    expect process.wait_for_exit(1s) == if kept.has(0) and kept.has(1) { 0 } else { 2 }
+  })
+}
+
 // The cases are scanned again in the other order, so a forgotten one would be sent somewhere else.
 test "an instruction that was shown outlasts any crash" with scenarios {
   with_store(() => {
