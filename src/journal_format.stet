@@ -124,20 +124,20 @@ pub spec fn has_cases_of(night: Night, records: [u8]) -> Bool {
 fn without_last_newline(records: [u8]) -> [u8] { records.strip_suffix("\n") else records }
 
 // Answers each recorded scan again, which claims its space unless the night already has that case.
-// Returns how many records there were.
+// Returns how many different cases they were.
 pub fn replay(records: [u8], edit night: Night) -> Int {
   claim if succeeds { has_cases_of(night, records) }
   claim night.follows(old night)
 
   if records.is_empty() { return 0 }
 
-  var cases = 0
+  var codes = Set<Text>()
   for line in without_last_newline(records).split('\n') {
     (scan, instruction) = fields(line) else fail Unusable.damaged
     answer = night.answer(Scan.parse(scan)) catch _ { fail Unusable.disagrees }
     if answer.case.instruction.text().bytes != instruction { fail Unusable.disagrees }
-    cases += 1
+    codes.add(answer.case.scan.case)
   }
 
-  cases
+  codes.size
 }
