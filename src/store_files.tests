@@ -68,3 +68,8 @@ test "a file can't be empty" {
   expect problem(StoreFiles { ..files, counts: "" })
     == "counts.csv: the row of headings is missing, on line 1"
 }
+
+test "a failed export isn't taken for a store with no counts" {
+  expect problem(StoreFiles { ..files, counts: "Export failed: timeout\n" })
+    == "counts.csv: shelf: there's no column with this name, on line 1"
+}
