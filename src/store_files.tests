@@ -73,3 +73,22 @@ test "a failed export isn't taken for a store with no counts" {
   expect problem(StoreFiles { ..files, counts: "Export failed: timeout\n" })
     == "counts.csv: shelf: there's no column with this name, on line 1"
 }
+
+test "each file needs every one of its headings, whether or not it has rows" {
+  texts = [files.products[..], files.shelves[..], files.counts[..]]
+  headings = texts.map(text => text.lines()[0].replace(",", ", "))
+  expect problem(StoreFiles { products: headings[0], shelves: headings[1], counts: headings[2] })
+    == "none"
+
+  for at, file in ["products.csv", "shelves.csv", "counts.csv"] {
+    for heading in headings[at].split_text(", ") {
+      for text in [headings[at][..], texts[at]] {
+        var changed = copy headings
+        changed[at] = text.replace(heading, "other")
+        [products, shelves, counts] = changed else panic("there are three files")
+        expect problem(StoreFiles { products, shelves, counts })
+          .starts_with("{file}: {heading}: there's no column with this name")
+      }
+    }
+  }
+}
