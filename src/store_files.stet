@@ -37,6 +37,13 @@ fn each_row<T: Csv + Owned>(file: Str, text: Str, add: fn(T) fails Mistake) {
       line = rows.line
       add(rows.decode<T>(csv.RecordOptions { trim_cells: true }))
     }
+
+    // Reading a row checks the headings, but there may have been no rows.
+    for column in csv.column_names<T>() {
+      if not rows.names.any(name => name.trim() == column) {
+        fail Mistake { message: "{column}: there's no column with this name" }
+      }
+    }
   } catch e {
     reason = match e {
       Mistake(mistake) => "{mistake.message}, on line {line}"
