@@ -8,10 +8,18 @@ SPEC.md leaves these open. Each has the answer that the program gives today.
 - **What is "already out"?** The product's stock on home shelves and displays, including tonight's
   earlier cases, but not on ledges. A case is warned about if it expires before any of that stock.
 - **What if a case's code comes again with other contents?** That scan is refused, and the first stands.
+- **Should a restart notice that the journal has lost cases?** Today it can't if the file was cut
+  short, emptied or restored from an older copy, if whole lines were deleted, or if up to 512 bytes
+  at its end were wiped. Their space is then given away again. Only a scanner that was already
+  running notices. Catching this would take a second file, with the number of cases shown.
 - **What if the journal's last record is damaged?** It may have been shown, so the run stops, unless
-  the damage looks just like a crash's (see the last rules below). So a file whose end is later cut
-  off or zeroed still loses those cases at a restart. And a power cut that leaves other damage, such
-  as a hole in the middle of a record of over 512 bytes, stops the run although nothing was lost.
+  the damage looks just like a crash's (see the last rules below). So a crash can stop the run
+  although nothing was lost: in a record of over 512 bytes, or as an empty file gets its first line.
+- **Should the other scanners stop when the disk fails one of them?** They go on. If the failed one
+  couldn't take its record back, they trust it, and a power cut can then erase cases that they've
+  shown. Restarting any scanner makes the journal safe again.
+- **Must a store file end with a newline?** Today it needn't, so one that's cut short can pass for
+  whole. A last count of 18 that's cut to 1 would overfill its shelf.
 
 ## Rules that must always hold
 1. Every unit in a case is sent somewhere, and no more than the case holds.
