@@ -1,57 +1,65 @@
-// The expiry dates of the stock that's on the sales floor.
+// The expiry dates that the standing cases have put on the sales floor.
+import sorted { SortedMap }
 import time { Date }
 import ./instruction { Batch }
+import ./shelf { Arrival }
 
-// Nothing leaves a shelf during the night, so each product's latest date is enough. Proofs also
-// keep `all`, which has every batch that's out, with its SKU.
-pub type DatesOut {
-  latest: Map<Text, Batch> = Map(),
-  all: ProofOnly<List<(Text, Batch)>> = proof_only([]),
-}
-  claim every sku, batch in @latest { @all.has((sku, batch)) }
-  claim every (sku, batch) in @all {
-    @latest.get(sku) is some(known) and known.expires >= batch.expires
+// A product's batches are in order of date, and then from the newest case to the oldest.
+pub type DatesOut { by_sku: Map<Text, SortedMap<(Date, Int), Batch>> = Map() }
+  claim every _, batches in @by_sku {
+    batches.is_valid() and every entry in batches.entries() {
+      entry.key.0 == entry.value.expires and Arrival.of(-entry.key.1) is not none
+    }
   }
 
 pub fn DatesOut.new() -> DatesOut {
-  claim every sku: Text, batch: Batch { not result.has(sku, batch) }
+  claim result.is_empty()
 
   DatesOut {}
 }
 
-pub spec fn DatesOut.has(self, sku: Str, batch: Batch) -> Bool {
-  any (key, each) in @all { key == sku and each == batch }
+pub spec fn DatesOut.has(self, sku: Str, arrival: Arrival, batch: Batch) -> Bool {
+  @by_sku.get(sku) is some(batches) and batches.get((batch.expires, -arrival)) == batch
 }
 
-// Whether this is the right warning for a case with this date. There's one exactly when some stock
-// that's out expires later, and it names the stock that expires last.
-pub spec fn DatesOut.calls_for(self, warning: Batch?, sku: Str, date: Date) -> Bool {
-  named = warning else return every batch: Batch {
-    if @has(sku, batch) { batch.expires <= date }
-  }
-
-  @has(sku, named) and named.expires > date and every batch: Batch {
-    if @has(sku, batch) { batch.expires <= named.expires }
-  }
+pub spec fn DatesOut.is_empty(self) -> Bool {
+  every sku: Text, arrival: Arrival, batch: Batch { not @has(sku, arrival, batch) }
 }
 
-// Returns the product's longest-dated stock, if that expires after the date.
-pub fn DatesOut.later_than(self, sku: Str, date: Date) -> Batch? {
-  claim @calls_for(result, sku, date)
-
-  batch = try @latest.get(sku)
-  if batch.expires > date { batch } else { none }
-}
-
-// Stock on a ledge isn't out, so it's ignored.
-pub fn DatesOut.add(edit self, sku: Str, take batch: Batch) {
-  claim every key: Text, each: Batch {
-    @has(key, each)
-      == ((old self).has(key, each) or (key == sku and each == batch and batch.kind != :overhead))
+// Returns the product's longest-dated batch. Among equal dates, that's the oldest case's.
+pub fn DatesOut.latest(self, sku: Str) -> Batch? {
+  claim if result is some(named) {
+    any arrival: Arrival { @has(sku, arrival, named) }
   }
 
-  if not batch.kind.is_sales_floor { return }
-  @all = proof_only(@all + [(sku, batch)])
-  if @latest.get(sku) is some(known) and known.expires >= batch.expires { return }
-  @latest[sku] = batch
+  claim every arrival: Arrival, batch: Batch {
+    if @has(sku, arrival, batch) { result is some(named) and batch.expires <= named.expires }
+  }
+
+  batches = try @by_sku.get(sku)
+  (try batches.last()).value
+}
+
+pub fn DatesOut.add(edit self, sku: Str, arrival: Arrival, take batch: Batch) {
+  claim every key: Text, other: Arrival, each: Batch {
+    @has(key, other, each)
+      == if key == sku and other == arrival and each.expires == batch.expires {
+        each == batch
+      } else {
+        (old self).has(key, other, each)
+      }
+  }
+
+  _ = @by_sku.get_or_insert(sku, SortedMap.new()).put((batch.expires, -arrival), batch)
+}
+
+pub fn DatesOut.remove(edit self, sku: Str, arrival: Arrival, expires: Date) {
+  claim every key: Text, other: Arrival, each: Batch {
+    @has(key, other, each)
+      == ((old self).has(key, other, each)
+        and not (key == sku and other == arrival and each.expires == expires))
+  }
+
+  edit batches = @by_sku.get(sku) else return
+  _ = batches.remove((expires, -arrival))
 }

@@ -1,17 +1,18 @@
 // One night's cases, so that each claims its space only once.
 import ./instruction { Batch, Instruction, units_to }
 import ./scan { Scan }
-import ./shelf { Slot }
+import ./shelf { Arrival }
 import ./store { Store, puts_out }
 
-pub data Case { scan: Scan, instruction: Instruction }
+pub data Case { scan: Scan, arrival: Arrival, instruction: Instruction }
 
 pub type Night {
   pub readonly store: Store,
   pub readonly cases: Map<Text, Case> = Map(),
+  codes: List<Text> = [],                  // Each case's code, by its arrival.
   pub readonly opening: ProofOnly<Store>,  // The store as it was before the first case.
 }
-  claim every code, case in @cases { case.scan.case == code }
+  claim every code, case in @cases { case.scan.case == code and @codes.get(case.arrival) == code }
   // Each case's instruction accounts for all of its units.
   claim every _, case in @cases {
     case.instruction.stops.sum(stop => stop.units) + case.instruction.back_room_units
@@ -21,25 +22,15 @@ pub type Night {
   claim every _, case in @cases { is_safe(case, @store) }
   claim identical(@store.products, @opening.products)
   claim every name, _ in @store.shelves { @opening.shelves.has(name) }
-  // Each place holds what it began with and what the cases send it, once each.
   claim every name, before in @opening.shelves {
-    @store.shelves.get(name) is some(shelf)
-      and shelf.kind == before.kind
-      and shelf.inside == before.inside
-      and every sku: Text {
-        match (before.slots.get(sku), shelf.slots.get(sku)) {
-          (some(was), some(now)) => now == Slot { ..was, units: now.units }
-            and now.units == was.units + units_sent(@cases.values(), sku, name)
-          (none, none) => true
-          else => false
-        }
-      }
+    @store.shelves.get(name) is some(shelf) and shelf.has_same_counts(before)
   }
-  // What's out is what was out at first, and what the cases put out.
-  claim every sku: Text, batch: Batch {
-    @store.dates_out.has(sku, batch)
-      == (@opening.dates_out.has(sku, batch)
-        or any _, case in @cases { puts_out(case.scan, case.instruction.stops, sku, batch) })
+  // Each place expects what the cases send it, and nothing else.
+  claim every _, case in @cases { is_expected(case, @store) }
+  claim every arrival: Arrival {
+    if @store.knows(arrival) {
+      any _, case in @cases { case.arrival == arrival }
+    }
   }
   // A case that has been answered is never forgotten or given another instruction.
   claim every method { @follows(old self) }
@@ -62,14 +53,25 @@ pub spec fn is_safe(case: Case, store: Store) -> Bool {
   }
 }
 
+// Whether the store keeps just the space and the date that the case's instruction calls for.
+spec fn is_expected(case: Case, store: Store) -> Bool {
+  stops = case.instruction.stops
+  (every name, shelf in store.shelves {
+    if any stop in stops { stop.shelf == name } {
+      shelf.expects(case.arrival, case.scan.sku, units_to(stops, name))
+    } else {
+      not shelf.promises.has(case.arrival)
+    }
+  })
+    and every sku: Text, batch: Batch {
+      store.dates_out.has(sku, case.arrival, batch) == puts_out(case.scan, stops, sku, batch)
+    }
+}
+
 // Whether the case has a warning exactly if it expires before stock that's out.
 pub spec fn is_rightly_warned(case: Case, store: Store) -> Bool {
   date = case.scan.expires else return case.instruction.outlasted_by is none
-  store.dates_out.calls_for(case.instruction.outlasted_by, case.scan.sku, date)
-}
-
-spec fn units_sent(cases: [Case], sku: Str, shelf: Str) -> Int {
-  cases.sum(case => if case.scan.sku == sku { units_to(case.instruction.stops, shelf) } else { 0 })
+  store.calls_for(case.instruction.outlasted_by, case.scan.sku, date)
 }
 
 pub data Answer { case: Case, is_repeat: Bool }
@@ -78,6 +80,7 @@ pub data Answer { case: Case, is_repeat: Bool }
 pub data Conflict { first: Scan }
 
 pub fn Night.new(take store: Store) -> Night {
+  proved require every arrival: Arrival { not store.knows(arrival) }
   claim identical(result.opening, store) and result.cases.is_empty()
 
   Night { opening: proof_only(store), store }
@@ -130,20 +133,9 @@ pub fn Night.answer(edit self, scan: Scan) -> Answer {
     return Answer { case: first, is_repeat: true }
   }
 
-  // What earlier cases sent to the sales floor is out.
-  prove every _, earlier in @cases {
-    every stop in earlier.instruction.stops {
-      if earlier.scan.expires is some(expires) and stop.kind != :overhead {
-        @store.dates_out.has(earlier.scan.sku, Batch {
-          kind: stop.kind,
-          shelf: stop.shelf,
-          expires,
-        })
-      }
-    }
-  }
-
-  case = Case { scan, instruction: @store.place(scan) }
+  arrival = @codes.size
+  case = Case { scan, arrival, instruction: @store.place(scan, arrival) }
+  @codes.push(scan.case)
   @cases[scan.case] = case
   Answer { case, is_repeat: false }
 }

@@ -2,6 +2,8 @@
 //
 // Units stand upright and face the aisle, in lanes that run from the front to the back. A lane is
 // one unit wide and holds one product. Products share a shelf by dividing its width into lanes.
+import sorted { Entry, SortedMap }
+import time { Date }
 import ./product { Dimensions, Product, Quantity }
 
 // A case is offered to the kinds in this order.
@@ -15,21 +17,35 @@ pub type Counted = Int where 0 <= it <= 1_000_000_000
 pub type Units = Int where 0 <= it <= 1_000_000_000_000_000_000
 type LaneUnits = Int where 1 <= it <= 1_000_000_000_000
 
+// A case's place in the order that the night's cases were first scanned. The oldest has the lowest.
+pub type Arrival = Size
+
 // One product's part of a shelf.
 pub data Slot {
   product: Product,
   per_lane: LaneUnits,
   facings: Quantity?,  // The lanes that are kept for it. With none, it may use any free width.
   counted: Counted,
-  units: Units,  // What was counted, and what tonight's cases have added.
+  expires: Date?,  // The latest date among the counted units.
+  units: Units,    // What was counted, and what the standing cases add.
 }
+
+// What one case sends to a shelf. `slot` is the position of the product among the shelf's slots.
+pub data Promise { sku: Text, slot: Size, units: Quantity }
 
 pub type Shelf {
   pub readonly kind: Kind,
   pub readonly inside: Dimensions,
   pub readonly slots: Map<Text, Slot> = Map(),
+  pub readonly promises: SortedMap<Arrival, Promise> = SortedMap.new(),
   used_width: i128 = 0,
 }
+  claim @promises.is_valid()
+  claim every entry in @promises.entries() { @slots.position(entry.value.sku) == entry.value.slot }
+  // A slot holds its count and what it has been promised, once each.
+  claim every sku, slot in @slots {
+    slot.units == slot.counted + units_promised(@promises.entries(), sku)
+  }
   claim @used_width == @slots.values().sum(slot => width_taken(slot))
   claim every _, slot in @slots { is_full_lane(slot.per_lane, slot.product, @inside) }
   // Chilled goods are never added to a ledge.
@@ -40,6 +56,22 @@ pub type Shelf {
 pub table Refusal | message: Str {
   listed_twice    | "is listed twice for"
   too_large       | "is too large for"
+}
+
+spec fn units_promised(promises: [Entry<Arrival, Promise>], sku: Str) -> Int {
+  promises.sum(entry => if entry.value.sku == sku { entry.value.units } else { 0 })
+}
+
+// Whether the shelf expects just this many units of the product from that case.
+pub spec fn Shelf.expects(self, arrival: Arrival, sku: Str, units: Int) -> Bool {
+  @promises.get(arrival) is some(promise) and promise.sku == sku and promise.units == units
+}
+
+// Whether every other case's promise is as it was.
+pub spec fn Shelf.has_same_promises_except(self, before: Shelf, arrival: Arrival) -> Bool {
+  every other: Arrival {
+    other == arrival or @promises.get(other) == before.promises.get(other)
+  }
 }
 
 spec fn is_full_lane(units: Int, product: Product, inside: Dimensions) -> Bool {
@@ -81,6 +113,17 @@ pub spec fn Shelf.has_gained(self, before: Shelf, sku: Str, units: Int) -> Bool 
   }
 }
 
+// Whether this has the size, the products, the facings and the counts that `before` had.
+pub spec fn Shelf.has_same_counts(self, before: Shelf) -> Bool {
+  @kind == before.kind and @inside == before.inside and every key: Text {
+    match (before.slots.get(key), @slots.get(key)) {
+      (some(was), some(now)) => now == Slot { ..was, units: now.units }
+      (none, none) => true
+      else => false
+    }
+  }
+}
+
 // Whether this is `before` with one more slot, which holds just its count, and nothing else
 // changed.
 pub spec fn Shelf.has_new_slot(
@@ -90,15 +133,18 @@ pub spec fn Shelf.has_new_slot(
   product: Product,
   facings: Quantity?,
   counted: Counted,
+  expires: Date?,
 ) -> Bool {
   slot = @slots.get(sku) else return false
   slot.product == product
     and slot.facings == facings
     and slot.counted == counted
+    and slot.expires == expires
     and slot.units == counted
     and not before.slots.has(sku)
     and @kind == before.kind
     and @inside == before.inside
+    and identical(@promises, before.promises)
     and every key: Text { key == sku or @slots.get(key) == before.slots.get(key) }
 }
 
@@ -124,17 +170,26 @@ pub fn Shelf.is_large_enough(self, product: Product) -> Bool {
 }
 
 // Gives a product a slot. A count may be more than fits, since it only reports what's there.
-pub fn Shelf.add_slot(edit self, sku: Str, product: Product, facings: Quantity?, counted: Counted) {
+pub fn Shelf.add_slot(
+  edit self,
+  sku: Str,
+  product: Product,
+  facings: Quantity?,
+  counted: Counted,
+  expires: Date? = none,
+) {
   claim fails == ((old @slots).has(sku) or not is_within(product.unit, @inside))
   claim if fails { identical(self, old self) }
-  claim if succeeds { @has_new_slot(old self, sku, product, facings, counted) }
+  claim if succeeds {
+    @has_new_slot(old self, sku, product, facings, counted, expires)
+  }
 
   if @slots.has(sku) { fail Refusal.listed_twice }
   if not @is_large_enough(product) { fail Refusal.too_large }
 
   layers = min(@inside.height / product.unit.height, product.max_stack)
   per_lane = (@inside.depth / product.unit.depth) * layers
-  slot = Slot { product, per_lane, facings, counted, units: counted }
+  slot = Slot { product, per_lane, facings, counted, expires, units: counted }
   @used_width += slot.width()
   @slots[sku] = slot
 }
@@ -171,14 +226,32 @@ proof fn lanes_fit(slot: Slot, free_width: Int) {
   }
 }
 
-// Claims space for more units of a product.
-pub fn Shelf.put(edit self, sku: Str, units: Quantity) {
-  proved require @could_take(sku, units)
+// Claims space for a case's units.
+pub fn Shelf.put(edit self, arrival: Arrival, sku: Str, units: Quantity) {
+  proved require @could_take(sku, units) and not @promises.has(arrival)
   claim @has_gained(old self, sku, units) and @would_fit(sku, 0)
+  claim @expects(arrival, sku, units) and @has_same_promises_except(old self, arrival)
 
-  edit slot = @slots.get(sku) else panic("a shelf with room for a product has a slot for it")
+  at = @slots.position(sku) else panic("a shelf with room for a product has a slot for it")
+  edit slot = @slots.value_at(at)
   @used_width -= slot.width()
   slot.units += units
+  @used_width += slot.width()
+  _ = @promises.put(arrival, Promise { sku, slot: at, units })
+}
+
+// Frees any space that a case has claimed here.
+pub fn Shelf.release(edit self, arrival: Arrival) {
+  claim not @promises.has(arrival) and @has_same_promises_except(old self, arrival)
+  claim @has_same_counts(old self)
+  claim every sku: Text {
+    if (old self).would_fit(sku, 0) { @would_fit(sku, 0) }
+  }
+
+  promise = @promises.remove(arrival) else return
+  edit slot = @slots.value_at(promise.slot)
+  @used_width -= slot.width()
+  slot.units -= promise.units
   @used_width += slot.width()
 }
 

@@ -20,10 +20,21 @@ test "products share the width, and a lane that's begun is taken" {
   var shelf = shelf_of(:promotion)
   shelf.add_slot("can", can, none, 0)
   shelf.add_slot("carton", carton, none, 0)
-  shelf.put("can", 11)
+  shelf.put(0, "can", 11)
   expect shelf.room_for("carton") == 8
-  shelf.put("carton", 8)
+  shelf.put(1, "carton", 8)
   expect shelf.room_for("can") == 9 and shelf.room_for("carton") == 0
+}
+
+test "a case that's released frees its lanes, and no other case's" {
+  var shelf = shelf_of(:home)
+  shelf.add_slot("can", can, none, 3)
+  shelf.add_slot("carton", carton, none, 0)
+  shelf.put(0, "can", 20)
+  shelf.put(1, "can", 7)
+  for _ in 0..2 { shelf.release(0) }
+
+  expect shelf.room_for("can") == 40 and shelf.room_for("carton") == 12
 }
 
 test "facings limit a product, and are kept for it while they're empty" {
@@ -73,6 +84,6 @@ test "the largest shelf can be counted in the smallest units" {
   var shelf = Shelf(:home, Dimensions { width: 1_000_000, height: 1_000_000, depth: 1_000_000 })
   grain = Product { unit: Dimensions { width: 1, height: 1, depth: 1 }, max_stack: 1_000_000_000 }
   shelf.add_slot("grain", grain, none, 1_000_000_000)
-  shelf.put("grain", 1_000_000_000)
+  shelf.put(0, "grain", 1_000_000_000)
   expect shelf.room_for("grain") == 999_999_998_000_000_000
 }

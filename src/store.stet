@@ -4,7 +4,7 @@ import ./expiry { DatesOut }
 import ./instruction { Batch, Instruction, Stop, units_to }
 import ./product { Dimensions, Product, Quantity }
 import ./scan { Scan }
-import ./shelf { Counted, Kind, Shelf, Units, is_within }
+import ./shelf { Arrival, Counted, Kind, Shelf, Units, is_within }
 
 pub type Store {
   pub readonly products: Map<Text, Product> = Map(),
@@ -39,7 +39,7 @@ pub data Mistake { message: Text }
 
 pub fn Store.new() -> Store {
   claim result.products.is_empty() and result.shelves.is_empty()
-  claim every sku: Text, batch: Batch { not result.dates_out.has(sku, batch) }
+  claim result.dates_out.is_empty()
 
   Store {}
 }
@@ -69,6 +69,7 @@ pub fn Store.add_shelf(edit self, name: Str, kind: Kind, inside: Dimensions) {
       and shelf.kind == kind
       and shelf.inside == inside
       and shelf.slots.is_empty()
+      and shelf.promises.is_empty()
   }
 
   claim @has_same_shelves_except(old self, name)
@@ -88,39 +89,22 @@ pub fn Store.add_count(edit self, count: Count) {
 
   claim if fails { identical(self, old self) }
 
-  // The product's slot begins with the count and the facings that were given.
+  // The product's slot begins with the count, the date and the facings that were given.
   claim if succeeds {
     @products.get(count.sku) is some(listed)
       and (old @shelves).get(count.shelf) is some(before)
       and @shelves.get(count.shelf) is some(after)
-      and after.has_new_slot(before, count.sku, listed, count.facings, count.units)
+      and after.has_new_slot(before, count.sku, listed, count.facings, count.units, count.expires)
   }
 
   claim @has_same_shelves_except(old self, count.shelf) and identical(@products, old @products)
-
-  // Dated units on a home shelf or a display are now out, and nothing else is new.
-  claim if succeeds {
-    every sku: Text, batch: Batch {
-      @dates_out.has(sku, batch)
-        == ((old @dates_out).has(sku, batch)
-          or (sku == count.sku
-            and count.units > 0
-            and count.expires == batch.expires
-            and batch.shelf == count.shelf
-            and @shelves.get(count.shelf)?.kind == batch.kind
-            and batch.kind != :overhead))
-    }
-  }
+  claim identical(@dates_out, old @dates_out)
 
   product = @products.get(count.sku) else fail Mistake { message: "there's no product {count.sku}" }
   edit shelf = @shelves.get(count.shelf)
     else fail Mistake { message: "there's no shelf {count.shelf}" }
-  shelf.add_slot(count.sku, product, count.facings, count.units) catch refusal {
+  shelf.add_slot(count.sku, product, count.facings, count.units, count.expires) catch refusal {
     fail Mistake { message: "product {count.sku} {refusal.message} shelf {count.shelf}" }
-  }
-
-  if count.units > 0 and count.expires is some(expires) {
-    @dates_out.add(count.sku, Batch { kind: shelf.kind, shelf: count.shelf, expires })
   }
 
   @shelves_by_sku.get_or_insert(count.sku, []).push(count.shelf)
@@ -158,16 +142,103 @@ fn share_for(shelf: Shelf, scan: Scan, left: Size) -> Size {
   }
 }
 
-// Whether a case with these stops puts this batch of the product on the sales floor.
+// Whether a row of the counts has this batch of the product on the sales floor.
+spec fn Store.has_counted(self, sku: Str, batch: Batch) -> Bool {
+  @shelves.get(batch.shelf) is some(shelf)
+    and shelf.kind == batch.kind
+    and shelf.kind != :overhead
+    and shelf.slots.get(sku) is some(slot)
+    and slot.counted > 0
+    and slot.expires == batch.expires
+}
+
+pub spec fn Store.has_out(self, sku: Str, batch: Batch) -> Bool {
+  @has_counted(sku, batch) or any arrival: Arrival { @dates_out.has(sku, arrival, batch) }
+}
+
+// Whether this is the right warning for a case with this date. There's one exactly when some stock
+// that's out expires later, and it names the stock that expires last.
+pub spec fn Store.calls_for(self, warning: Batch?, sku: Str, date: Date) -> Bool {
+  named = warning else return every batch: Batch {
+    if @has_out(sku, batch) { batch.expires <= date }
+  }
+
+  @has_out(sku, named) and named.expires > date and every batch: Batch {
+    if @has_out(sku, batch) { batch.expires <= named.expires }
+  }
+}
+
+// Returns the product's longest-dated counted stock. Among equal dates, that's the first row's.
+fn Store.latest_counted(self, sku: Str) -> Batch? {
+  claim if result is some(named) { @has_counted(sku, named) }
+  claim every batch: Batch {
+    if @has_counted(sku, batch) { result is some(named) and batch.expires <= named.expires }
+  }
+
+  names = try @shelves_by_sku.get(sku)
+  var latest: Batch? = none
+  for name in names {
+    shelf = @shelf(name)
+    if not shelf.kind.is_sales_floor { continue }
+
+    slot = shelf.slots.get(sku) else panic("a count's slot exists")
+    if slot.counted > 0 and slot.expires is some(expires) and outlasts(expires, latest) {
+      latest = Batch { kind: shelf.kind, shelf: name, expires }
+    }
+  }
+
+  latest
+}
+
+fn outlasts(date: Date, stock: Batch?) -> Bool { stock is not some(batch) or date > batch.expires }
+
+// Returns the product's longest-dated stock, if that expires after the date. Among equal dates,
+// counted stock comes first.
+fn Store.later_than(self, sku: Str, date: Date) -> Batch? {
+  claim @calls_for(result, sku, date)
+
+  var latest = @latest_counted(sku)
+  if @dates_out.latest(sku) is some(sent) and outlasts(sent.expires, latest) { latest = sent }
+
+  batch = try latest
+  if batch.expires > date { batch } else { none }
+}
+
+// Whether this is the batch that a case with these stops puts on the sales floor. It's known by the
+// first stop there.
 pub spec fn puts_out(scan: Scan, stops: [Stop], sku: Str, batch: Batch) -> Bool {
   sku == scan.sku
     and scan.expires == batch.expires
-    and batch.kind != :overhead
-    and any stop in stops { stop.shelf == batch.shelf and stop.kind == batch.kind }
+    and stops.first_where(each => each.kind != :overhead) is some(stop)
+    and stop.shelf == batch.shelf
+    and stop.kind == batch.kind
+}
+
+// Whether any shelf or date is kept for the case.
+pub spec fn Store.knows(self, arrival: Arrival) -> Bool {
+  (any _, shelf in @shelves { shelf.promises.has(arrival) })
+    or any sku: Text, batch: Batch { @dates_out.has(sku, arrival, batch) }
+}
+
+// Whether this is `before`, apart from the space and the date that are kept for one case.
+pub spec fn Store.is_same_except(self, before: Store, arrival: Arrival) -> Bool {
+  identical(@products, before.products)
+    and (every name, _ in @shelves { before.shelves.has(name) })
+    and (every name, was in before.shelves {
+      @shelves.get(name) is some(shelf)
+        and shelf.has_same_counts(was)
+        and shelf.has_same_promises_except(was, arrival)
+    })
+    and every sku: Text, other: Arrival, batch: Batch {
+      other == arrival
+        or @dates_out.has(sku, other, batch) == before.dates_out.has(sku, other, batch)
+    }
 }
 
 // Decides where a case goes, and claims that space.
-pub fn Store.place(edit self, scan: Scan) -> Instruction {
+pub fn Store.place(edit self, scan: Scan, arrival: Arrival) -> Instruction {
+  proved require not @knows(arrival)
+
   // Every unit is sent somewhere.
   claim result.stops.sum(stop => stop.units) + result.back_room_units == scan.units
 
@@ -195,14 +266,22 @@ pub fn Store.place(edit self, scan: Scan) -> Instruction {
 
   // The case is warned about exactly when it expires before stock that's already out.
   claim match scan.expires {
-    some(date) => (old @dates_out).calls_for(result.outlasted_by, scan.sku, date)
+    some(date) => (old self).calls_for(result.outlasted_by, scan.sku, date)
     none => result.outlasted_by is none
   }
 
   // What it sends to the sales floor is now out, and nothing else is new.
   claim every sku: Text, batch: Batch {
-    @dates_out.has(sku, batch)
-      == ((old @dates_out).has(sku, batch) or puts_out(scan, result.stops, sku, batch))
+    @dates_out.has(sku, arrival, batch) == puts_out(scan, result.stops, sku, batch)
+  }
+
+  // Its stops expect it, and no other shelf does.
+  claim every name, shelf in @shelves {
+    if any stop in result.stops { stop.shelf == name } {
+      shelf.expects(arrival, scan.sku, units_to(result.stops, name))
+    } else {
+      not shelf.promises.has(arrival)
+    }
   }
 
   // A shelf is changed only if all that's on it then fits.
@@ -210,9 +289,8 @@ pub fn Store.place(edit self, scan: Scan) -> Instruction {
     @shelves.get(name) is some(after) and (identical(after, shelf) or after.would_fit(scan.sku, 0))
   }
 
-  claim every name, _ in @shelves { (old @shelves).has(name) }
+  claim @is_same_except(old self, arrival)
   claim result.storage == @products.get(scan.sku)?.storage
-  claim identical(@products, old @products)
 
   var stops = List<Stop>(), left: Size = scan.units
   route = @route(scan.sku)
@@ -227,7 +305,7 @@ pub fn Store.place(edit self, scan: Scan) -> Instruction {
     units = share_for(shelf, scan, left)
     if units == 0 { continue }
 
-    shelf.put(scan.sku, units)
+    shelf.put(arrival, scan.sku, units)
     stops.push(Stop { kind: shelf.kind, shelf: name, units })
     left -= units
   }
@@ -239,11 +317,39 @@ pub fn Store.place(edit self, scan: Scan) -> Instruction {
   }
 
   if scan.expires is some(expires) {
-    instruction.outlasted_by = @dates_out.later_than(scan.sku, expires)
-    for stop in instruction.stops {
-      @dates_out.add(scan.sku, Batch { kind: stop.kind, shelf: stop.shelf, expires })
+    instruction.outlasted_by = @later_than(scan.sku, expires)
+    if instruction.stops.first_where(each => each.kind.is_sales_floor) is some(stop) {
+      @dates_out.add(scan.sku, arrival, Batch { kind: stop.kind, shelf: stop.shelf, expires })
     }
   }
 
   instruction
+}
+
+// Frees the space that a case has claimed at these stops, and takes its date off the sales floor.
+pub fn Store.withdraw(edit self, scan: Scan, arrival: Arrival, stops: [Stop]) {
+  claim @is_same_except(old self, arrival)
+  claim every name, was in old @shelves {
+    @shelves.get(name) is some(shelf)
+      and if any stop in stops { stop.shelf == name } {
+        not shelf.promises.has(arrival) and every sku: Text {
+          if was.would_fit(sku, 0) { shelf.would_fit(sku, 0) }
+        }
+      } else {
+        identical(shelf, was)
+      }
+  }
+
+  claim every sku: Text, batch: Batch {
+    @dates_out.has(sku, arrival, batch)
+      == ((old @dates_out).has(sku, arrival, batch)
+        and not (sku == scan.sku and scan.expires == batch.expires))
+  }
+
+  for stop in stops {
+    edit shelf = @shelves.get(stop.shelf) else panic("a stop's shelf exists")
+    shelf.release(arrival)
+  }
+
+  if scan.expires is some(expires) { @dates_out.remove(scan.sku, arrival, expires) }
 }

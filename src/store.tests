@@ -14,7 +14,11 @@ fn store_of(shelves: [(Str, Kind, Int, Int)], storage: Storage = :ambient) -> St
   store
 }
 
-fn Store.told(edit self, line: Str) -> Text { @place(Scan.parse(line)).text() }
+// Each case's code is its number in the night.
+fn Store.told(edit self, line: Str) -> Text {
+  scan = Scan.parse(line)
+  @place(scan, scan.case.to_int() else panic("a case's code is a number")).text()
+}
 
 test "cases fill the shelf, then the display, then the ledge, then the back room" {
   var store = store_of([("L", :overhead, 12, 0), ("D", :promotion, 12, 0), ("S", :home, 12, 0)])
@@ -88,4 +92,14 @@ test "an earlier case is out once it's sent to the sales floor" {
 test "the date of an empty shelf, or of stock on a ledge, causes no warning" {
   var store = each(dated_store(:home, 0), dated_store(:overhead, 10))
   expect not store.told("1 P 2 2027-01-01").contains("WARNING")
+}
+
+test "a case that's withdrawn leaves its space, and the next latest date" {
+  var store = dated_store(:home, 10)
+  scan = Scan.parse("0 P 6 2027-06-01")
+  stops = store.place(scan, 0).stops
+  _ = store.told("1 P 2 2027-05-01")
+  store.withdraw(scan, 0, stops)
+  expect store.told("2 P 8 2027-04-01")
+    == "8 to shelf S | WARNING: expires before stock on shelf S (2027-05-01)"
 }

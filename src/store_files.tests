@@ -23,14 +23,14 @@ fn with_count(row: Str) -> Text { problem(StoreFiles { ..files, counts: files.co
 
 test "sizes, facings, counts and dates are read" {
   var store = files.parse()
-  expect store.place(Scan.parse("C1 P 12 2027-02-01")).text()
+  expect store.place(Scan.parse("C1 P 12 2027-02-01"), 0).text()
     == "10 to shelf S, 2 to back room | WARNING: expires before stock on shelf S (2027-03-01)"
 }
 
 test "a spreadsheet's export is read, in any order and with other columns" {
   products = "\u{feff}name,max_stack,sku,storage,depth_mm,height_mm,width_mm\r\n\"Peas, 1 kg\", 3, P ,frozen,200,50,100\r\n\r\n"
   var store = StoreFiles { ..files, products }.parse()
-  expect store.place(Scan.parse("C1 P 40")).text() == "34 to shelf S, 6 to back room freezer"
+  expect store.place(Scan.parse("C1 P 40"), 0).text() == "34 to shelf S, 6 to back room freezer"
 }
 
 test "rows that contradict each other are refused" {
