@@ -19,13 +19,17 @@ pub spec fn units_to(stops: [Stop], shelf: Str) -> Int {
   stops.sum(stop => if stop.shelf == shelf { stop.units } else { 0 })
 }
 
-pub fn Instruction.text(self) -> Text {
+pub fn Instruction.destinations(self) -> Text {
   var parts = @stops.map(stop => "{stop.units} to {stop.kind.label} {stop.shelf}")
   if @back_room_units > 0 {
     parts.push("{@back_room_units} to {(@storage else Storage.ambient).back_room}")
   }
 
-  var text = parts.join(", ")
+  parts.join(", ")
+}
+
+pub fn Instruction.text(self) -> Text {
+  var text = @destinations()
   if @outlasted_by is some(batch) {
     text.add(
       " | WARNING: expires before stock on {batch.kind.label} {batch.shelf} ({batch.expires})"

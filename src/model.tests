@@ -30,9 +30,12 @@ data Place { fixture: Fixture, width: Width, height: Span, depth: Span, rows: [R
 pub data World { items: [Item; 4], places: [Place; 4] }
 pub data Delivery { case: Number, sku: Sku, units: InCase, day: Day? }
 
-data Unit { place: Int, sku: Int, day: Day? }
+// Counted units have no case.
+data Unit { place: Int, sku: Int, day: Day?, case: Number? = none }
+data Standing { delivery: Delivery, destinations: Text, line: Text }
 
-pub type Model { world: World, units: List<Unit>, answered: List<(Delivery, Text)> = [] }
+// The cases are in order of age.
+pub type Model { world: World, units: List<Unit>, cases: List<Standing> = [] }
 
 fn date(day: Day?) -> Text {
   if day is some(number) { "2027-01-0{number}" } else { "" }
@@ -139,10 +142,14 @@ fn Model.warning(self, delivery: Delivery) -> Text {
   warning
 }
 
-fn Model.unpack(edit self, delivery: Delivery) -> Text {
+// Returns the destinations and any warning.
+fn Model.unpack(edit self, delivery: Delivery) -> (Text, Text) {
   sku = delivery.sku
   item = @world.items.get(sku)
-    else return "{delivery.units} to back room | WARNING: unknown product, check whether it has to be kept cold"
+    else return (
+      "{delivery.units} to back room",
+      " | WARNING: unknown product, check whether it has to be kept cold",
+    )
 
   warning = @warning(delivery)
   var left: Int = delivery.units, parts = List<Text>()
@@ -156,24 +163,35 @@ fn Model.unpack(edit self, delivery: Delivery) -> Text {
       is_worthwhile = F64(part) >= F64(delivery.units) / 4.0 or part >= @count(at, sku)
       if part == 0 or (part < left and (fixture == :overhead or not is_worthwhile)) { continue }
 
-      for _ in 0..part { @units.push(Unit { place: at, sku, day: delivery.day }) }
+      for _ in 0..part {
+        @units.push(Unit { place: at, sku, day: delivery.day, case: delivery.case })
+      }
+
       parts.push("{part} to {fixture.word} S{at}")
       left -= part
     }
   }
 
   if left > 0 { parts.push("{left} to {item.climate.room}") }
-  parts.join(", ") + warning
+  (parts.join(", "), warning)
 }
 
 // Returns the line that should be printed, or none if the scan should be refused.
 pub fn Model.answer(edit self, delivery: Delivery) -> Text? {
-  for (earlier, line) in @answered {
-    if earlier == delivery { return "{line} | already scanned" }
-    if earlier.case == delivery.case { return none }
+  for earlier in @cases {
+    if earlier.delivery == delivery { return "{earlier.line} | already scanned" }
+    if earlier.delivery.case == delivery.case { return none }
   }
 
-  line = "{delivery.line()} -> {@unpack(delivery)}"
-  @answered.push((delivery, line))
+  (destinations, warning) = @unpack(delivery)
+  line = "{delivery.line()} -> {destinations}{warning}"
+  @cases.push(Standing { delivery, destinations, line })
   line
+}
+
+// Returns the line that should be printed, or none if the correction should be refused.
+pub fn Model.cancel(edit self, case: Int) -> Text? {
+  standing = @cases.remove(try @cases.find_where(each => each.delivery.case == case))
+  @units.retain(unit => unit.case != case)
+  "{standing.delivery.line()} -> cancelled | was {standing.destinations}"
 }

@@ -1,4 +1,4 @@
-// One night's cases, so that each claims its space only once.
+// One night's standing cases, so that each claims its space only once.
 import ./instruction { Batch, Instruction, units_to }
 import ./scan { Scan }
 import ./shelf { Arrival }
@@ -9,8 +9,10 @@ pub data Case { scan: Scan, arrival: Arrival, instruction: Instruction }
 pub type Night {
   pub readonly store: Store,
   pub readonly cases: Map<Text, Case> = Map(),
+  pub readonly corrections: Size = 0,
   codes: List<Text> = [],                  // Each case's code, by its arrival.
   pub readonly opening: ProofOnly<Store>,  // The store as it was before the first case.
+  pub readonly history: ProofOnly<List<Change>> = proof_only([]),
 }
   claim every code, case in @cases { case.scan.case == code and @codes.get(case.arrival) == code }
   // Each case's instruction accounts for all of its units.
@@ -32,13 +34,20 @@ pub type Night {
       any _, case in @cases { case.arrival == arrival }
     }
   }
-  // A case that has been answered is never forgotten or given another instruction.
+  // A case is never forgotten or given another instruction, unless a correction says so.
   claim every method { @follows(old self) }
 
-// Whether this is the same night as `before`, and still has all of its cases.
+// Whether this is the same night as `before`, and still has each of its cases that no correction
+// has shown since.
 pub spec fn Night.follows(self, before: Night) -> Bool {
   identical(@opening, before.opening)
-    and every code, case in before.cases { @cases.get(code) == case }
+    and @corrections >= before.corrections
+    and (every change in before.history { @history.has(change) })
+    and every code, case in before.cases {
+      @cases.get(code) == case or any change in @history {
+        before.corrections < change.corrections <= @corrections and change.reply.corrects(code)
+      }
+    }
 }
 
 // Whether each stop is a real place of the kind that's shown, where the product and all else fits,
@@ -76,8 +85,24 @@ pub spec fn is_rightly_warned(case: Case, store: Store) -> Bool {
 
 pub data Answer { case: Case, is_repeat: Bool }
 
-// A case's code was scanned before with other contents.
+// What's shown for one line.
+pub type Reply = scanned(Answer) | cancelled(Case)
+
+spec fn Reply.corrects(self, code: Str) -> Bool {
+  match self {
+    :scanned(_) => false
+    :cancelled(case) => case.scan.case == code
+  }
+}
+
+// A reply that changed the night, and how many corrections it had had by the end of that.
+pub data Change { reply: Reply, corrections: Size }
+
+// A standing case's code was scanned with other contents.
 pub data Conflict { first: Scan }
+
+// No case with this code stands.
+pub data NoCase { code: Text }
 
 pub fn Night.new(take store: Store) -> Night {
   proved require every arrival: Arrival { not store.knows(arrival) }
@@ -137,7 +162,32 @@ pub fn Night.answer(edit self, scan: Scan) -> Answer {
   case = Case { scan, arrival, instruction: @store.place(scan, arrival) }
   @codes.push(scan.case)
   @cases[scan.case] = case
-  Answer { case, is_repeat: false }
+  answer = Answer { case, is_repeat: false }
+  @history = proof_only(@history + [Change { reply: :scanned(answer), corrections: @corrections }])
+  answer
+}
+
+// Returns the case as it stood.
+pub fn Night.cancel(edit self, code: Str) -> Case {
+  claim fails == not (old @cases).has(code)
+  claim if fails { identical(self, old self) }
+
+  // That case no longer stands, and no other moves.
+  claim if succeeds { (old @cases).get(code) == result and not @cases.has(code) }
+  claim every other: Text {
+    other == code or @cases.get(other) == (old @cases).get(other)
+  }
+
+  // Its space is free and its date is no longer out, and the store is otherwise as it was.
+  claim if succeeds {
+    not @store.knows(result.arrival) and @store.is_same_except(old @store, result.arrival)
+  }
+
+  case = @cases.swap_remove(code) else fail NoCase { code }
+  @store.withdraw(case.scan, case.arrival, case.instruction.stops)
+  @corrections += 1
+  @history = proof_only(@history + [Change { reply: :cancelled(case), corrections: @corrections }])
+  case
 }
 
 pub fn Case.text(self) -> Text { "{@scan.text()} -> {@instruction.text()}" }
@@ -145,4 +195,11 @@ pub fn Case.text(self) -> Text { "{@scan.text()} -> {@instruction.text()}" }
 // A repeat is marked, so that nobody takes it for a second case.
 pub fn Answer.text(self) -> Text {
   if @is_repeat { "{@case.text()} | already scanned" } else { @case.text() }
+}
+
+pub fn Reply.text(self) -> Text {
+  match self {
+    :scanned(answer) => answer.text()
+    :cancelled(case) => "{case.scan.text()} -> cancelled | was {case.instruction.destinations()}"
+  }
 }

@@ -55,11 +55,58 @@ test "a code that comes again with other contents is refused, and claims nothing
   expect night.told("C2 P 5") == "C2 P 5 -> 5 to shelf S"
 }
 
+fn Night.undone(edit self, code: Str) -> Text { Reply.cancelled(@cancel(code)).text() }
+
+test "a cancelled case frees its space and its code, and no other case moves" {
+  var night = quiet_night()
+  _ = night.told("C1 P 8 2027-02-01")
+  second = night.told("C2 P 4 2027-01-01")
+  expect night.undone("C1") == "C1 P 8 2027-02-01 -> cancelled | was 8 to shelf S"
+  expect night.undone("C1") fails NoCase { code: "C1" }
+  expect night.told("C2 P 4 2027-01-01") == "{second} | already scanned"
+  expect night.told("C1 P 7 2027-01-15") == "C1 P 7 2027-01-15 -> 7 to shelf S"
+  expect night.undone("C2") == "C2 P 4 2027-01-01 -> cancelled | was 2 to shelf S, 2 to back room"
+}
+
+fn night_of(model: Model) -> Night {
+  (products, shelves, counts) = model.files()
+  Night(StoreFiles { products, shelves, counts }.parse())
+}
+
+test "a case that's cancelled at once changes no later answer" (
+  world: World,
+  pairs: [(Delivery, Delivery); 16],
+) {
+  var model = Model(each(world, world.crowded()))
+  var night = night_of(model)
+  for at, (wrong, right) in pairs {
+    _ = night.told(Delivery { ..wrong, case: at }.line())
+    _ = night.cancel("C{at}")
+    delivery = Delivery { ..right, case: at }
+    expect night.told(delivery.line()) == model.answer(delivery)
+  }
+}
+
+test "a night with cancelled cases matches the model" (
+  world: World,
+  steps: [(Delivery, Bool); 32],
+) {
+  var model = Model(each(world, world.crowded()))
+  var night = night_of(model)
+  for (drawn, is_cancel) in steps {
+    delivery = Delivery { ..drawn, case: drawn.case % 8 }
+    if is_cancel {
+      expect (night.undone("C{delivery.case}") catch _ { none }) == model.cancel(delivery.case)
+    } else {
+      expect (night.told(delivery.line()) catch _ { none }) == model.answer(delivery)
+    }
+  }
+}
+
 // Every case is scanned twice.
 fn expect_same_as_model(world: World, deliveries: [Delivery]) {
   var model = Model(world)
-  (products, shelves, counts) = model.files()
-  var night = Night(StoreFiles { products, shelves, counts }.parse())
+  var night = night_of(model)
   for _ in 0..2 {
     for delivery in deliveries {
       if model.answer(delivery) is some(line) {
