@@ -8,6 +8,8 @@ type Few = Int where 1 <= it <= 3
 type Day = Int where 1 <= it <= 4
 type OnShelf = Int where 0 <= it <= 6
 type InCase = Int where 1 <= it <= 12
+type Found = Int where 0 <= it <= 24
+type Index = Int where 0 <= it <= 3
 type Number = Int where 0 <= it <= 999
 type Sku = Int where 0 <= it <= 4  // Product 4 isn't listed.
 
@@ -29,6 +31,7 @@ data Place { fixture: Fixture, width: Width, height: Span, depth: Span, rows: [R
 
 pub data World { items: [Item; 4], places: [Place; 4] }
 pub data Delivery { case: Number, sku: Sku, units: InCase, day: Day? }
+pub data Tally { place: Index, sku: Sku, units: Found, day: Day? }
 
 // Counted units have no case.
 data Unit { place: Int, sku: Int, day: Day?, case: Number? = none }
@@ -42,6 +45,8 @@ fn date(day: Day?) -> Text {
 }
 
 pub fn Delivery.line(self) -> Text { "C{@case} P{@sku} {@units} {date(@day)}".trim() }
+
+pub fn Tally.line(self) -> Text { "count S{@place} P{@sku} {@units} {date(@day)}".trim() }
 
 // Returns the world with every product listed on every shelf. The shelves are low and shallow, so
 // that lanes fill quickly, and wide enough that they all begin with free width to compete for.
@@ -126,9 +131,15 @@ fn Model.fits(self, at: Int, sku: Int, extra: Int) -> Bool {
   width <= place.width
 }
 
+// Counted units come first, by row, and then each case's by its age, in the order they went out.
+fn Model.rank(self, unit: Unit) -> (Int, Int) {
+  case = unit.case else return (0, unit.place)
+  (1, @cases.find_where(each => each.delivery.case == case) else panic("its case stands"))
+}
+
 fn Model.warning(self, delivery: Delivery) -> Text {
   var latest = delivery.day else return "", warning = ""
-  for unit in @units {
+  for unit in @units.sorted_by(each => @rank(each)) {
     fixture = @world.places[unit.place].fixture
     if unit.sku == delivery.sku
         and fixture != :overhead
@@ -194,4 +205,42 @@ pub fn Model.cancel(edit self, case: Int) -> Text? {
   standing = @cases.remove(try @cases.find_where(each => each.delivery.case == case))
   @units.retain(unit => unit.case != case)
   "{standing.delivery.line()} -> cancelled | was {standing.destinations}"
+}
+
+// Returns the lines that should be printed, or none if the correction should be refused.
+pub fn Model.recount(edit self, tally: Tally) -> Text? {
+  at = tally.place
+  if tally.sku >= 4 { return none }
+  if edit @world.places[at].rows[tally.sku] is not some(row) { return none }
+
+  row.day = tally.day else row.day
+  day = row.day
+  was = @units.count(unit => unit.place == at and unit.sku == tally.sku and unit.case is none)
+  @units.retain(unit => not (unit.place == at and unit.sku == tally.sku and unit.case is none))
+  for _ in 0..tally.units { @units.push(Unit { place: at, sku: tally.sku, day }) }
+
+  // Every case is taken away, and then each that still fits is put back where it was.
+  before = copy @units
+  @units.retain(unit => unit.case is none)
+  var withdrawn = List<Int>()
+  for age, standing in @cases {
+    own = before.filter(unit => unit.case == standing.delivery.case)
+    here = own.count(unit => unit.place == at)
+    if here == 0 or @fits(at, standing.delivery.sku, here) {
+      @units.append(own)
+    } else {
+      withdrawn.push(age)
+    }
+  }
+
+  var lines = "{tally.line()} -> was {was}"
+  for age in withdrawn {
+    delivery = @cases[age].delivery
+    (destinations, warning) = @unpack(delivery)
+    line = "{delivery.line()} -> {destinations}{warning} | was {@cases[age].destinations}"
+    @cases[age] = Standing { delivery, destinations, line }
+    lines.add("\n{line}")
+  }
+
+  lines
 }

@@ -1,10 +1,16 @@
 // One night's standing cases, so that each claims its space only once.
 import ./instruction { Batch, Instruction, units_to }
+import ./request { Recount }
 import ./scan { Scan }
-import ./shelf { Arrival }
+import ./shelf { Arrival, Counted, Slot }
 import ./store { Store, puts_out }
 
-pub data Case { scan: Scan, arrival: Arrival, instruction: Instruction }
+pub data Case {
+  scan: Scan,
+  arrival: Arrival,
+  instruction: Instruction,
+  was: Instruction? = none,  // What it was told before its latest move.
+}
 
 pub type Night {
   pub readonly store: Store,
@@ -24,8 +30,20 @@ pub type Night {
   claim every _, case in @cases { is_safe(case, @store) }
   claim identical(@store.products, @opening.products)
   claim every name, _ in @store.shelves { @opening.shelves.has(name) }
+  // Each place is as it began, apart from what it's promised and the rows that were counted again.
   claim every name, before in @opening.shelves {
-    @store.shelves.get(name) is some(shelf) and shelf.has_same_counts(before)
+    @store.shelves.get(name) is some(shelf)
+      and shelf.kind == before.kind
+      and shelf.inside == before.inside
+      and every sku: Text {
+        match (before.slots.get(sku), shelf.slots.get(sku)) {
+          (some(was), some(now)) => now == Slot { ..was, units: now.units }
+            or (now == Slot { ..was, counted: now.counted, expires: now.expires, units: now.units }
+              and any change in @history { change.reply.counts(name, sku, now.counted) })
+          (none, none) => true
+          else => false
+        }
+      }
   }
   // Each place expects what the cases send it, and nothing else.
   claim every _, case in @cases { is_expected(case, @store) }
@@ -85,13 +103,24 @@ pub spec fn is_rightly_warned(case: Case, store: Store) -> Bool {
 
 pub data Answer { case: Case, is_repeat: Bool }
 
+// A count, the one that it replaced, and the cases that it moved, oldest first.
+pub data Recounted { count: Recount, was: Counted, moved: List<Case> }
+
 // What's shown for one line.
-pub type Reply = scanned(Answer) | cancelled(Case)
+pub type Reply = scanned(Answer) | cancelled(Case) | counted(Recounted)
+
+spec fn Reply.counts(self, shelf: Str, sku: Str, units: Int) -> Bool {
+  self is :counted(report)
+    and report.count.shelf == shelf
+    and report.count.sku == sku
+    and report.count.units == units
+}
 
 spec fn Reply.corrects(self, code: Str) -> Bool {
   match self {
     :scanned(_) => false
     :cancelled(case) => case.scan.case == code
+    :counted(report) => any case in report.moved { case.scan.case == code }
   }
 }
 
@@ -190,7 +219,72 @@ pub fn Night.cancel(edit self, code: Str) -> Case {
   case
 }
 
-pub fn Case.text(self) -> Text { "{@scan.text()} -> {@instruction.text()}" }
+pub fn Night.recount(edit self, count: Recount) -> Recounted {
+  claim succeeds
+    == ((old @store).shelves.get(count.shelf) is some(listed) and listed.slots.has(count.sku))
+  claim if fails { identical(self, old self) }
+
+  // The row has its new count, and no other row changes.
+  claim if succeeds {
+    result.count == count and every name, before in (old @store).shelves {
+      @store.shelves.get(name) is some(after)
+        and if name == count.shelf {
+          after.has_new_count(before, count.sku, count.units, count.expires)
+            and before.slots.get(count.sku)?.counted == result.was
+        } else {
+          after.has_same_counts(before)
+        }
+    }
+  }
+
+  // The same cases stand, and any that has changed is shown as it now is.
+  claim every code, _ in @cases { (old @cases).has(code) }
+  claim if succeeds {
+    every code, before in old @cases {
+      @cases.get(code) is some(after) and (after == before or result.moved.has(after))
+    }
+  }
+
+  // A case that's moved keeps its contents and its age.
+  claim if succeeds {
+    every case in result.moved {
+      @cases.get(case.scan.case) == case
+        and (old @cases).get(case.scan.case) is some(before)
+        and case == Case { ..before, instruction: case.instruction, was: before.instruction }
+    }
+  }
+
+  (was, displaced) = @store.recount(count)
+  for arrival in displaced {
+    case = @cases.get(@codes[arrival]) else panic("only a standing case is promised space")
+    @store.withdraw(case.scan, arrival, case.instruction.stops)
+  }
+
+  var moved = List<Case>()
+  for arrival in displaced {
+    edit case = @cases.get(@codes[arrival]) else panic("only a standing case is promised space")
+    instruction = @store.place(case.scan, arrival)
+    case.was = replace(edit case.instruction, instruction)
+    moved.push(case)
+  }
+
+  report = Recounted { count, was, moved }
+  @corrections += 1
+  @history = proof_only(@history + [Change { reply: :counted(report), corrections: @corrections }])
+  report
+}
+
+pub fn Case.text(self) -> Text {
+  var text = "{@scan.text()} -> {@instruction.text()}"
+  if @was is some(earlier) { text.add(" | was {earlier.destinations()}") }
+  text
+}
+
+fn Recounted.text(self) -> Text {
+  var text = "{@count.text()} -> was {@was}"
+  for case in @moved { text.add("\n{case.text()}") }
+  text
+}
 
 // A repeat is marked, so that nobody takes it for a second case.
 pub fn Answer.text(self) -> Text {
@@ -201,5 +295,6 @@ pub fn Reply.text(self) -> Text {
   match self {
     :scanned(answer) => answer.text()
     :cancelled(case) => "{case.scan.text()} -> cancelled | was {case.instruction.destinations()}"
+    :counted(report) => report.text()
   }
 }

@@ -1,7 +1,8 @@
+import time
 import unicode
-import ./model { Delivery, Model, World }
+import ./model { Delivery, Model, Tally, World }
 import ./product { Dimensions, Product }
-import ./store { Count }
+import ./store { Count, NoRow }
 import ./store_files { StoreFiles }
 
 // The store has one shelf, S, with room for 10 units of P.
@@ -68,6 +69,37 @@ test "a cancelled case frees its space and its code, and no other case moves" {
   expect night.undone("C2") == "C2 P 4 2027-01-01 -> cancelled | was 2 to shelf S, 2 to back room"
 }
 
+fn Night.counted(edit self, units: Counted) -> Text {
+  @recount(Recount { shelf: "S", sku: "P", units }).text()
+}
+
+test "a count keeps each case that still fits, oldest first, and then places the others" {
+  var night = quiet_night()
+  for line in ["C1 P 3", "C2 P 4", "C3 P 2", "C4 P 1"] { _ = night.told(line) }
+
+  moved = "C2 P 4 -> 4 to back room | was 4 to shelf S"
+  expect night.counted(4) == "count S P 4 -> was 0\n{moved}"
+  expect night.counted(0) == "count S P 0 -> was 4"
+  expect night.told("C2 P 4") == "{moved} | already scanned"
+  expect night.told("C5 P 5") == "C5 P 5 -> 4 to shelf S, 1 to back room"
+}
+
+test "a case that's moved keeps its age, and one that's scanned afresh doesn't" {
+  var night = quiet_night()
+  for line in ["C1 P 1", "C2 P 8", "C3 P 1"] { _ = night.told(line) }
+
+  _ = night.cancel("C1")
+  _ = night.told("C1 P 1")
+  expect night.counted(3).ends_with("\nC2 P 8 -> 5 to shelf S, 3 to back room | was 8 to shelf S")
+  expect night.counted(4) == "count S P 4 -> was 3\nC1 P 1 -> 1 to back room | was 1 to shelf S"
+}
+
+test "a count of a row that isn't there is refused" {
+  (shelf, sku) = each(("S", "Q"), ("T", "P"))
+  var night = quiet_night()
+  expect night.recount(Recount { shelf, sku, units: 1 }) fails NoRow { .. }
+}
+
 fn night_of(model: Model) -> Night {
   (products, shelves, counts) = model.files()
   Night(StoreFiles { products, shelves, counts }.parse())
@@ -100,6 +132,22 @@ test "a night with cancelled cases matches the model" (
     } else {
       expect (night.told(delivery.line()) catch _ { none }) == model.answer(delivery)
     }
+  }
+}
+
+fn Night.tallied(edit self, tally: Tally) -> Text {
+  expires = tally.day.map(day => time.Date.of(2027, 1, day) else panic("it's in January"))
+  @recount(Recount { shelf: "S{tally.place}", sku: "P{tally.sku}", units: tally.units, expires })
+    .text()
+}
+
+test "a night with counts matches the model" (world: World, steps: [(Delivery, Tally); 24]) {
+  var model = Model(each(world, world.crowded()))
+  var night = night_of(model)
+  for at, (drawn, tally) in steps {
+    delivery = Delivery { ..drawn, case: at }
+    expect night.told(delivery.line()) == model.answer(delivery)
+    expect (night.tallied(tally) catch _ { none }) == model.recount(tally)
   }
 }
 

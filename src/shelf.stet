@@ -48,6 +48,9 @@ pub type Shelf {
   }
   claim @used_width == @slots.values().sum(slot => width_taken(slot))
   claim every _, slot in @slots { is_full_lane(slot.per_lane, slot.product, @inside) }
+  claim every _, slot in @slots {
+    slot.units == slot.counted or slot.is_within_facings(slot.units)
+  }
   // Chilled goods are never added to a ledge.
   claim every _, slot in @slots {
     if @kind == :overhead and slot.product.storage != :ambient { slot.units == slot.counted }
@@ -124,6 +127,32 @@ pub spec fn Shelf.has_same_counts(self, before: Shelf) -> Bool {
   }
 }
 
+// Whether this is `before` with that count for the product, and every other count as it was.
+pub spec fn Shelf.has_new_count(
+  self,
+  before: Shelf,
+  sku: Str,
+  counted: Int,
+  expires: Date?,
+) -> Bool {
+  @kind == before.kind and @inside == before.inside and every key: Text {
+    match (before.slots.get(key), @slots.get(key)) {
+      (some(was), some(now)) => if key == sku {
+        now == Slot {
+          ..was,
+          counted: now.counted,
+          expires: expires else was.expires,
+          units: now.units,
+        } and now.counted == counted
+      } else {
+        now == Slot { ..was, units: now.units }
+      }
+      (none, none) => true
+      else => false
+    }
+  }
+}
+
 // Whether this is `before` with one more slot, which holds just its count, and nothing else
 // changed.
 pub spec fn Shelf.has_new_slot(
@@ -158,6 +187,10 @@ fn Slot.width(self) -> i128 {
   claim result == width_taken(self)
 
   i128(@lanes()) * i128(@product.unit.width)
+}
+
+fn Slot.is_within_facings(self, units: Int) -> Bool {
+  @facings is not some(facings) or i128(units) <= i128(facings) * i128(@per_lane)
 }
 
 pub fn Shelf.new(kind: Kind, inside: Dimensions) -> Shelf { Shelf { kind, inside } }
@@ -253,6 +286,68 @@ pub fn Shelf.release(edit self, arrival: Arrival) {
   @used_width -= slot.width()
   slot.units -= promise.units
   @used_width += slot.width()
+}
+
+// Replaces a product's count, and its date if there's a new one. Drops the promises that no longer
+// fit, and returns their cases, oldest first.
+pub fn Shelf.recount(edit self, sku: Str, counted: Counted, expires: Date?) -> List<Arrival> {
+  proved require @slots.has(sku)
+  claim @has_new_count(old self, sku, counted, expires)
+  claim @has_dropped(old self, result)
+
+  edit slot = @slots.get(sku) else panic("only a product with a slot is counted")
+  @used_width -= slot.width()
+  slot.units += counted - slot.counted
+  slot.counted = counted
+  slot.expires = expires else slot.expires
+  @used_width += slot.width()
+
+  // Most counts leave room for everything, and needn't look at each promise.
+  fits_its_facings = slot.units == counted or slot.is_within_facings(slot.units)
+  if fits_its_facings and @used_width <= i128(@inside.width) { return [] }
+
+  // The shelf goes back to its counts, and each promise is made again if it still fits.
+  var width: i128 = 0
+  for _, edit each in @slots {
+    each.units = each.counted
+    width += each.width()
+  }
+
+  var dropped = List<Entry<Arrival, Promise>>()
+  for entry in @promises.iter() {
+    edit there = @slots.value_at(entry.value.slot)
+    filled = Slot { ..there, units: there.units + entry.value.units }
+    needed = width - there.width() + filled.width()
+    if needed <= i128(@inside.width) and there.is_within_facings(filled.units) {
+      (there.units, width) = (filled.units, needed)
+    } else {
+      dropped.push(entry)
+    }
+  }
+
+  @used_width = width
+  for entry in dropped { _ = @promises.remove(entry.key) }
+
+  dropped.map(entry => entry.key)
+}
+
+// Whether this has the promises that `before` had, except these cases'. All that it has kept fits,
+// and none that it has dropped would fit beside that.
+pub spec fn Shelf.has_dropped(self, before: Shelf, arrivals: [Arrival]) -> Bool {
+  (every first in 0..arrivals.size {
+    every second in first + 1..arrivals.size { arrivals[first] < arrivals[second] }
+  })
+    and (every arrival in arrivals {
+      before.promises.get(arrival) is some(promise)
+        and not @promises.has(arrival)
+        and not @would_fit(promise.sku, promise.units)
+    })
+    and (every arrival: Arrival {
+      arrivals.has(arrival) or @promises.get(arrival) == before.promises.get(arrival)
+    })
+    and every arrival: Arrival {
+      if @promises.get(arrival) is some(promise) { @would_fit(promise.sku, 0) }
+    }
 }
 
 spec fn volume(box: Dimensions) -> Int { box.width * box.height * box.depth }

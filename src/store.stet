@@ -3,6 +3,7 @@ import time { Date }
 import ./expiry { DatesOut }
 import ./instruction { Batch, Instruction, Stop, units_to }
 import ./product { Dimensions, Product, Quantity }
+import ./request { Recount }
 import ./scan { Scan }
 import ./shelf { Arrival, Counted, Kind, Shelf, Units, is_within }
 
@@ -36,6 +37,9 @@ pub data Count {
 
 // Something that the store was told, and that contradicts the rest.
 pub data Mistake { message: Text }
+
+// The store's counts have no row for this product in this place.
+pub data NoRow { shelf: Text, sku: Text }
 
 pub fn Store.new() -> Store {
   claim result.products.is_empty() and result.shelves.is_empty()
@@ -352,4 +356,26 @@ pub fn Store.withdraw(edit self, scan: Scan, arrival: Arrival, stops: [Stop]) {
   }
 
   if scan.expires is some(expires) { @dates_out.remove(scan.sku, arrival, expires) }
+}
+
+// Returns the count that's replaced, and the cases that the place no longer has room for, oldest
+// first. Those keep their other stops and their dates until they're withdrawn.
+pub fn Store.recount(edit self, count: Recount) -> (Counted, List<Arrival>) {
+  claim succeeds
+    == ((old @shelves).get(count.shelf) is some(listed) and listed.slots.has(count.sku))
+  claim if fails { identical(self, old self) }
+  claim if succeeds {
+    (old @shelves).get(count.shelf) is some(before)
+      and before.slots.get(count.sku)?.counted == result.0
+      and @shelves.get(count.shelf) is some(after)
+      and after.has_new_count(before, count.sku, count.units, count.expires)
+      and after.has_dropped(before, result.1)
+  }
+
+  claim @has_same_shelves_except(old self, count.shelf)
+  claim identical(self, Store { ..old self, shelves: @shelves })
+
+  edit shelf = @shelves.get(count.shelf) else fail NoRow { shelf: count.shelf, sku: count.sku }
+  was = shelf.slots.get(count.sku)?.counted else fail NoRow { shelf: count.shelf, sku: count.sku }
+  (was, shelf.recount(count.sku, count.units, count.expires))
 }
