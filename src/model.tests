@@ -32,6 +32,7 @@ data Place { fixture: Fixture, width: Width, height: Span, depth: Span, rows: [R
 pub data World { items: [Item; 4], places: [Place; 4] }
 pub data Delivery { case: Number, sku: Sku, units: InCase, day: Day? }
 pub data Tally { place: Index, sku: Sku, units: Found, day: Day? }
+pub type Step = deliver(Delivery) | cancel(Number) | tally(Tally)
 
 // Counted units have no case.
 data Unit { place: Int, sku: Int, day: Day?, case: Number? = none }
@@ -47,6 +48,23 @@ fn date(day: Day?) -> Text {
 pub fn Delivery.line(self) -> Text { "C{@case} P{@sku} {@units} {date(@day)}".trim() }
 
 pub fn Tally.line(self) -> Text { "count S{@place} P{@sku} {@units} {date(@day)}".trim() }
+
+pub fn Step.line(self) -> Text {
+  match self {
+    :deliver(delivery) => delivery.line()
+    :cancel(case) => "cancel C{case}"
+    :tally(tally) => tally.line()
+  }
+}
+
+// Returns the step with one of this many codes, so that steps often name the same case.
+pub fn Step.among(self, codes: Int) -> Step {
+  match self {
+    :deliver(delivery) => :deliver(Delivery { ..delivery, case: delivery.case % codes })
+    :cancel(case) => :cancel(case % codes)
+    :tally(_) => self
+  }
+}
 
 // Returns the world with every product listed on every shelf. The shelves are low and shallow, so
 // that lanes fill quickly, and wide enough that they all begin with free width to compete for.
@@ -243,4 +261,12 @@ pub fn Model.recount(edit self, tally: Tally) -> Text? {
   }
 
   lines
+}
+
+pub fn Model.reply(edit self, step: Step) -> Text? {
+  match step {
+    :deliver(delivery) => @answer(delivery)
+    :cancel(case) => @cancel(case)
+    :tally(tally) => @recount(tally)
+  }
 }

@@ -1,6 +1,6 @@
 // One night's standing cases, so that each claims its space only once.
 import ./instruction { Batch, Instruction, units_to }
-import ./request { Recount }
+import ./request { Recount, Request }
 import ./scan { Scan }
 import ./shelf { Arrival, Counted, Slot }
 import ./store { Store, puts_out }
@@ -197,7 +197,7 @@ pub fn Night.answer(edit self, scan: Scan) -> Answer {
 }
 
 // Returns the case as it stood.
-pub fn Night.cancel(edit self, code: Str) -> Case {
+fn Night.cancel(edit self, code: Str) -> Case {
   claim fails == not (old @cases).has(code)
   claim if fails { identical(self, old self) }
 
@@ -219,7 +219,7 @@ pub fn Night.cancel(edit self, code: Str) -> Case {
   case
 }
 
-pub fn Night.recount(edit self, count: Recount) -> Recounted {
+fn Night.recount(edit self, count: Recount) -> Recounted {
   claim succeeds
     == ((old @store).shelves.get(count.shelf) is some(listed) and listed.slots.has(count.sku))
   claim if fails { identical(self, old self) }
@@ -273,6 +273,47 @@ pub fn Night.recount(edit self, count: Recount) -> Recounted {
   @history = proof_only(@history + [Change { reply: :counted(report), corrections: @corrections }])
   report
 }
+
+pub fn Night.reply(edit self, request: Request) -> Reply {
+  claim if fails { identical(self, old self) }
+  claim if succeeds { result.request() == request and @bears_out(result) }
+
+  // Any reply but a repeat is a change, and no other is made.
+  claim if succeeds and not result.is_repeat() {
+    @history == old @history + [Change { reply: result, corrections: @corrections }]
+  } else {
+    identical(self, old self)
+  }
+
+  match request {
+    :scan(scan) => :scanned(@answer(scan))
+    :cancel(code) => :cancelled(@cancel(code))
+    :count(count) => :counted(@recount(count))
+  }
+}
+
+// Whether a reply is true of the night as it now stands.
+pub spec fn Night.bears_out(self, reply: Reply) -> Bool {
+  match reply {
+    :scanned(answer) => @cases.get(answer.case.scan.case) == answer.case
+      and is_safe(answer.case, @store)
+      and (answer.is_repeat or is_rightly_warned(answer.case, @store))
+    :cancelled(case) => not @cases.has(case.scan.case)
+    :counted(report) => every case in report.moved {
+      @cases.get(case.scan.case) == case and is_safe(case, @store)
+    }
+  }
+}
+
+pub fn Reply.request(self) -> Request {
+  match self {
+    :scanned(answer) => :scan(answer.case.scan)
+    :cancelled(case) => :cancel(case.scan.case)
+    :counted(report) => :count(report.count)
+  }
+}
+
+pub fn Reply.is_repeat(self) -> Bool { self is :scanned(answer) and answer.is_repeat }
 
 pub fn Case.text(self) -> Text {
   var text = "{@scan.text()} -> {@instruction.text()}"

@@ -1,6 +1,5 @@
-import time
 import unicode
-import ./model { Delivery, Model, Tally, World }
+import ./model { Delivery, Model, Step, Tally, World }
 import ./product { Dimensions, Product }
 import ./store { Count, NoRow }
 import ./store_files { StoreFiles }
@@ -15,7 +14,7 @@ fn quiet_night() -> Night {
   Night(store)
 }
 
-fn Night.told(edit self, line: Str) -> Text { @answer(Scan.parse(line)).text() }
+fn Night.told(edit self, line: Str) -> Text { @reply(Request.parse(line)).text() }
 
 test "a second scan repeats the instruction, and leaves the space for the next case" {
   var night = quiet_night()
@@ -56,21 +55,16 @@ test "a code that comes again with other contents is refused, and claims nothing
   expect night.told("C2 P 5") == "C2 P 5 -> 5 to shelf S"
 }
 
-fn Night.undone(edit self, code: Str) -> Text { Reply.cancelled(@cancel(code)).text() }
-
 test "a cancelled case frees its space and its code, and no other case moves" {
   var night = quiet_night()
   _ = night.told("C1 P 8 2027-02-01")
   second = night.told("C2 P 4 2027-01-01")
-  expect night.undone("C1") == "C1 P 8 2027-02-01 -> cancelled | was 8 to shelf S"
-  expect night.undone("C1") fails NoCase { code: "C1" }
+  expect night.told("cancel C1") == "C1 P 8 2027-02-01 -> cancelled | was 8 to shelf S"
+  expect night.told("cancel C1") fails NoCase { code: "C1" }
   expect night.told("C2 P 4 2027-01-01") == "{second} | already scanned"
   expect night.told("C1 P 7 2027-01-15") == "C1 P 7 2027-01-15 -> 7 to shelf S"
-  expect night.undone("C2") == "C2 P 4 2027-01-01 -> cancelled | was 2 to shelf S, 2 to back room"
-}
-
-fn Night.counted(edit self, units: Counted) -> Text {
-  @recount(Recount { shelf: "S", sku: "P", units }).text()
+  expect night.told("cancel C2")
+    == "C2 P 4 2027-01-01 -> cancelled | was 2 to shelf S, 2 to back room"
 }
 
 test "a count keeps each case that still fits, oldest first, and then places the others" {
@@ -78,8 +72,8 @@ test "a count keeps each case that still fits, oldest first, and then places the
   for line in ["C1 P 3", "C2 P 4", "C3 P 2", "C4 P 1"] { _ = night.told(line) }
 
   moved = "C2 P 4 -> 4 to back room | was 4 to shelf S"
-  expect night.counted(4) == "count S P 4 -> was 0\n{moved}"
-  expect night.counted(0) == "count S P 0 -> was 4"
+  expect night.told("count S P 4") == "count S P 4 -> was 0\n{moved}"
+  expect night.told("count S P 0") == "count S P 0 -> was 4"
   expect night.told("C2 P 4") == "{moved} | already scanned"
   expect night.told("C5 P 5") == "C5 P 5 -> 4 to shelf S, 1 to back room"
 }
@@ -90,8 +84,10 @@ test "a case that's moved keeps its age, and one that's scanned afresh doesn't" 
 
   _ = night.cancel("C1")
   _ = night.told("C1 P 1")
-  expect night.counted(3).ends_with("\nC2 P 8 -> 5 to shelf S, 3 to back room | was 8 to shelf S")
-  expect night.counted(4) == "count S P 4 -> was 3\nC1 P 1 -> 1 to back room | was 1 to shelf S"
+  expect night.told("count S P 3")
+    .ends_with("\nC2 P 8 -> 5 to shelf S, 3 to back room | was 8 to shelf S")
+  expect night.told("count S P 4")
+    == "count S P 4 -> was 3\nC1 P 1 -> 1 to back room | was 1 to shelf S"
 }
 
 test "a count of a row that isn't there is refused" {
@@ -128,17 +124,11 @@ test "a night with cancelled cases matches the model" (
   for (drawn, is_cancel) in steps {
     delivery = Delivery { ..drawn, case: drawn.case % 8 }
     if is_cancel {
-      expect (night.undone("C{delivery.case}") catch _ { none }) == model.cancel(delivery.case)
+      expect (night.told("cancel C{delivery.case}") catch _ { none }) == model.cancel(delivery.case)
     } else {
       expect (night.told(delivery.line()) catch _ { none }) == model.answer(delivery)
     }
   }
-}
-
-fn Night.tallied(edit self, tally: Tally) -> Text {
-  expires = tally.day.map(day => time.Date.of(2027, 1, day) else panic("it's in January"))
-  @recount(Recount { shelf: "S{tally.place}", sku: "P{tally.sku}", units: tally.units, expires })
-    .text()
 }
 
 test "a night with counts matches the model" (world: World, steps: [(Delivery, Tally); 24]) {
@@ -147,7 +137,21 @@ test "a night with counts matches the model" (world: World, steps: [(Delivery, T
   for at, (drawn, tally) in steps {
     delivery = Delivery { ..drawn, case: at }
     expect night.told(delivery.line()) == model.answer(delivery)
-    expect (night.tallied(tally) catch _ { none }) == model.recount(tally)
+    expect (night.told(tally.line()) catch _ { none }) == model.recount(tally)
+  }
+}
+
+test "a night with both corrections matches the model" (
+  world: World,
+  pairs: [(Delivery, Step); 32],
+) {
+  var model = Model(each(world, world.crowded()))
+  var night = night_of(model)
+  steps = pairs.flat_map(((delivery, other)) => [Step.deliver(delivery).among(24), other.among(24)])
+
+  // The second time, many scans are repeats of cases that have been moved.
+  for step in steps + steps {
+    expect (night.told(step.line()) catch _ { none }) == model.reply(step)
   }
 }
 

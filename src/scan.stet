@@ -7,16 +7,24 @@ pub data Scan { case: Code, sku: Code, units: Quantity, expires: Date? = none }
 pub table Unreadable | message: Str {
   not_utf8           | "the line isn't UTF-8"
   wrong_shape        | "expected CASE SKU UNITS, and then an expiry date if there is one"
+  wrong_cancel       | "expected cancel CASE"
+  wrong_count        | "expected count SHELF SKU UNITS, and then an expiry date if there is one"
   bad_code           | "a code can't have spaces, or control or invisible characters"
   bad_units          | "the units must be a whole number from 1 to 1,000,000,000"
+  bad_count          | "the count must be a whole number from 0 to 1,000,000,000"
   bad_date           | "the expiry date must be a real date, written as 2027-03-01"
 }
 
-pub fn Scan.parse(line: [u8]) -> Scan {
+pub fn words_of(line: [u8]) -> List<Str> {
   text = line.utf8() else fail Unreadable.not_utf8
 
   // Where files were joined, each may begin with a byte-order mark.
-  words = text.trim_prefix("\u{feff}").words().list()
+  text.trim_prefix("\u{feff}").words().list()
+}
+
+pub fn Scan.parse(line: [u8]) -> Scan { Scan.of_words(words_of(line)) }
+
+pub fn Scan.of_words(words: [Str]) -> Scan {
   if not 3 <= words.size <= 4 { fail Unreadable.wrong_shape }
 
   case = Code.of(words[0]) else fail Unreadable.bad_code
