@@ -1,26 +1,30 @@
-// Keeps a night's cases in a file, so that they outlast a restart and several scanners can share
-// them. Runs take turns at the file, and each turn begins by replaying what the others have added.
+// Keeps a night's cases and corrections in a file, so that they outlast a restart and several
+// scanners can share them. Runs take turns at the file, and each turn begins by replaying what the
+// others have added.
 import file_details
 import io
 import ./journal_format {
-  Unusable, after_header, check_unfinished, finished, has_cases_of, record, replay,
+  Records, Unusable, after_header, check_unfinished, finished, has_been_through, has_changes_of,
+  record, replay,
 }
-import ./night { Answer, Night, is_rightly_warned, is_safe }
-import ./scan { Scan }
+import ./night { Change, Night, Reply }
+import ./request { Request }
 
-// A bookmark is taken only when the file ends with a whole record, and the night has all its cases.
-pub type Journal { path: Path, header: Text, bookmark: io.Bookmark? = none }
+// A bookmark is taken only when the file ends with a whole record, and the night has made them all.
+pub type Journal { path: Path, header: Text, known: Records = Set(), bookmark: io.Bookmark? = none }
+
+pub spec fn Journal.is_for(self, night: Night) -> Bool { has_been_through(night, @known) }
 
 // Whether this call took a turn, read all that was new to the end of the file, and gave the night
-// each finished record's case. That takes the Appender's word for what's new.
+// each finished record's change. That takes the Appender's word for what's new.
 spec fn has_caught_up(night: Night, header: Str) -> Bool {
   any io.open_appender(_, _, _, _) returned turn {
     turn.change is :same or any io.File.read_exact(_, start, _) returned some(contents) {
       start + contents.size >= turn.size and match turn.change {
-        :grown(from) => start == from and has_cases_of(night, finished(contents, from))
+        :grown(from) => start == from and has_changes_of(night, finished(contents, from))
         else => start == 0
           and contents.starts_with(header)
-          and has_cases_of(night, finished(contents[header.size..], header.size))
+          and has_changes_of(night, finished(contents[header.size..], header.size))
       }
     }
   }
@@ -29,7 +33,7 @@ spec fn has_caught_up(night: Night, header: Str) -> Bool {
 // Begins a journal, or else brings the night up to date with the one that's there.
 pub fn Journal.open(take path: Path, take header: Text, edit night: Night) -> Journal {
   claim night.follows(old night)
-  claim if succeeds { has_caught_up(night, result.header) }
+  claim if succeeds { has_caught_up(night, result.header) and result.is_for(night) }
 
   // Saving it whole means that a crash can't leave half a header.
   if not io.exists(path) {
@@ -52,34 +56,35 @@ fn Journal.save_anew(self, turn: io.Appender) {
   io.save(@path, read_from(turn, 0)) catch io.Error { reason: :denied | :busy, .. } {}
 }
 
-// Returns only once the case is safely on the disk, so that nobody acts on an instruction that a
-// crash could erase. After a failure of the journal itself, the night is ahead of it and has to
-// end.
-pub fn Journal.answer(edit self, edit night: Night, scan: Scan) -> Answer {
-  // The answer is the night's, given in a single turn at the file, once it has everyone's cases.
+// Returns only once the change is safely on the disk, so that nobody acts on a reply that a crash
+// could erase. After a failure of the journal itself, the night is ahead of it and has to end.
+pub fn Journal.reply(edit self, edit night: Night, request: Request) -> Reply {
+  proved require @is_for(night)
+  claim @is_for(night)
+
+  // The reply is the night's, given in a single turn at the file, once it has everyone's changes.
   claim io.open_appender.calls.size <= 1
   claim before io.open_appender(path, _, _, _) { path == old @path }
   claim if succeeds { has_caught_up(night, @header) }
   claim if succeeds {
-    last Night.answer(_, asked) returned given and asked == scan and given == result
+    last Night.reply(_, asked) returned given and asked == request and given == result
   }
 
-  claim if succeeds {
-    result.case.scan == scan and night.cases.get(scan.case) == result.case
-  }
+  claim if succeeds { result.request() == request and night.bears_out(result) }
 
-  claim if succeeds { is_safe(result.case, night.store) }
-  claim if succeeds and not result.is_repeat { is_rightly_warned(result.case, night.store) }
-
-  // No case is forgotten, and one that the night already had gets the same instruction.
+  // No case is forgotten, and one that the night already had gets the same instruction, unless
+  // there has been a correction to it.
   claim night.follows(old night)
-  claim if succeeds and (old night).cases.get(scan.case) is some(first) {
-    result.is_repeat and result.case == first
+  claim if succeeds
+      and result is :scanned(answer)
+      and (old night).cases.get(answer.case.scan.case) is some(first) {
+    (answer.is_repeat and answer.case == first) or night.has_corrected(first.scan.case, old night)
   }
 
-  // A new case is recorded, and all that was read or added is synced.
-  claim if succeeds and not result.is_repeat {
-    last io.Appender.add(_, added) returned _ and added == record(result.case).bytes
+  // A new case or a correction is recorded, and all that was read or added is synced.
+  claim if succeeds and not result.is_repeat() {
+    last io.Appender.add(_, added) returned _
+      and added == record(Change { reply: result, corrections: night.corrections }).bytes
   }
 
   claim if succeeds {
@@ -90,31 +95,37 @@ pub fn Journal.answer(edit self, edit night: Night, scan: Scan) -> Answer {
     after io.File.read_exact(_, _, _) returned _ { io.Appender.sync returned _ }
   }
 
-  // Nothing else is recorded, so a repeat or a refused scan leaves no trace.
+  // Nothing else is recorded, so a repeat or a refused line leaves no trace.
   claim before io.Appender.add(_, added) {
     added == (old @header).bytes
       or added == "\n".bytes
-      or (last Night.answer returned given
-        and not given.is_repeat
-        and added == record(given.case).bytes)
+      or (last Night.reply returned given
+        and not given.is_repeat()
+        and last record(change) returned text
+        and change.reply == given
+        and added == text.bytes)
   }
 
   var turn = @take_turn(edit night)
-  answer = night.answer(scan) catch conflict {
+  reply = night.reply(request) catch refusal {
     @bookmark = turn.into_bookmark()  // Without one, the next turn would replay the whole file.
-    fail conflict
+    fail refusal
   }
 
-  if not answer.is_repeat {
-    turn.add(record(answer.case))
+  if not reply.is_repeat() {
+    text = record(Change { reply, corrections: night.corrections })
+    turn.add(text)
     turn.sync()
+    @known.add(text.into_bytes())
   }
 
   @bookmark = turn.into_bookmark()
-  answer
+  reply
 }
 
 fn Journal.take_turn(edit self, edit night: Night) -> io.Appender {
+  proved require @is_for(night)
+
   // Only what follows the finished records is ever cut off, and only once it has been checked.
   claim before io.Appender.cut_to(_, size) {
     last finished(_, offset) returned records and size == offset + records.size
@@ -125,7 +136,7 @@ fn Journal.take_turn(edit self, edit night: Night) -> io.Appender {
   var turn = io.open_appender(@path, @bookmark.take())
   match turn.change {
     :same => return turn
-    :grown(from) => replay_new(edit turn, from, edit night)
+    :grown(from) => @replay_new(edit turn, from, edit night)
     :other => @replay_all(edit turn, edit night)
   }
 
@@ -134,24 +145,28 @@ fn Journal.take_turn(edit self, edit night: Night) -> io.Appender {
   turn
 }
 
-fn replay_new(edit turn: io.Appender, from: Size, edit night: Night) {
+fn Journal.replay_new(edit self, edit turn: io.Appender, from: Size, edit night: Night) {
+  proved require @is_for(night)
+
   contents = read_from(turn, from)
   records = finished(contents, from)
-  _ = replay(records, edit night)
+  _ = replay(records, edit night, edit @known)
   check_unfinished(contents[records.size..], night)
   end_after(edit turn, from, records)
 }
 
-fn Journal.replay_all(self, edit turn: io.Appender, edit night: Night) {
+fn Journal.replay_all(edit self, edit turn: io.Appender, edit night: Night) {
+  proved require @is_for(night)
+
   if turn.size == 0 {
-    if not night.cases.is_empty() { fail Unusable.lost_cases }
+    if not @known.is_empty() { fail Unusable.lost_cases }
     turn.add(@header)
   }
 
   contents = read_from(turn, 0)
   records = finished(after_header(contents, @header), @header.size)
-  cases = replay(records, edit night)
-  if cases < night.cases.size { fail Unusable.lost_cases }
+  found = replay(records, edit night, edit @known)
+  if found < @known.size { fail Unusable.lost_cases }
   check_unfinished(contents[@header.size + records.size..], night)
   end_after(edit turn, @header.size, records)
 }

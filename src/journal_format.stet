@@ -1,9 +1,10 @@
-// A journal is text. Its first line says which store it's for, and each later line is one case:
-// a checksum, the scan and the instruction, with tabs between them.
+// A journal is text. Its first line says which store it's for, and each later line is one change:
+// a checksum, the scan or the correction, and what came of it, with tabs between them.
 import codec
 import crc
 import sha256
-import ./night { Case, Night }
+import ./night { Change, Night }
+import ./request { Request }
 import ./scan { Scan }
 import ./store_files { StoreFiles }
 
@@ -34,17 +35,37 @@ pub fn after_header(journal: [u8], expected: Str) -> [u8] {
 
 fn checksum(body: [u8]) -> Text { Int(crc.crc32(0, body)).hex(8) }
 
-pub fn record(case: Case) -> Text {
-  body = "{case.scan.text()}\t{case.instruction.text()}"
+pub fn record(change: Change) -> Text {
+  // A correction's lines are only hashed. Its record then stays short enough to be dropped after a
+  // crash, however many cases it moves.
+  outcome = match change.reply {
+    :scanned(answer) => answer.case.instruction.text()
+    :cancelled(_) | :counted(_) => codec.hex(sha256.sha256(change.reply.text()))
+  }
+
+  // The same scan or count may come again after a correction, so this keeps records distinct. It
+  // can't follow a tab, or `check_unfinished` would misread a record that has lost its first one.
+  stamp = if change.corrections > 0 { " | corrections: {change.corrections}" } else { "" }
+  body = "{change.reply.request().text()}\t{outcome}{stamp}"
   "{checksum(body)}\t{body}\n"
 }
 
-// Returns a line's scan and instruction, or none if the line is damaged.
+// Makes a recorded request again, and returns the change that it would now be recorded as.
+fn redo(text: [u8], edit night: Night) -> Change {
+  // A journal from before there were corrections may have a case called `cancel` or `count`. No
+  // correction can be read as a scan.
+  request = Request.scan(Scan.parse(text)) catch _ { Request.parse(text) }
+  reply = night.reply(request)
+  if reply.is_repeat() { fail Unusable.disagrees }
+  Change { reply, corrections: night.corrections }
+}
+
+// Returns a line's request and outcome, or none if the line is damaged.
 fn fields(line: [u8]) -> ([u8], [u8])? {
   (sum, some(body)) = line.cut('\t') else return none
   if sum != checksum(body).bytes { return none }
-  (scan, instruction) = body.cut('\t')
-  (scan, try instruction)
+  (request, outcome) = body.cut('\t')
+  (request, try outcome)
 }
 
 // A disk keeps or loses each piece of this many bytes as a whole.
@@ -93,51 +114,61 @@ pub fn finished(records: [u8], offset: Size) -> [u8] {
 }
 
 // Refuses what `finished` left out, unless a crash could have made it of the night's next record.
-// If its scan is gone, there's nothing to compare it with.
+// If its request is gone, there's nothing to compare it with.
 pub fn check_unfinished(end: [u8], night: Night) {
   (_, some(body)) = end.cut('\t') else return
-  (scan, some(_)) = body.cut('\t') else return
+  (request, some(_)) = body.cut('\t') else return
 
   var trial = copy night
-  answer = trial.answer(Scan.parse(scan)) catch _ { fail Unusable.damaged }
-  written = record(answer.case)
+  change = redo(request, edit trial) catch _ { fail Unusable.damaged }
+  written = record(change)
   if end.size > written.size { fail Unusable.damaged }
   for at, byte in end {
     if byte != 0 and byte != written[at] { fail Unusable.damaged }
   }
 }
 
-spec fn has_case_of(night: Night, line: [u8]) -> Bool {
-  fields(line) is some((text, instruction))
-    and Scan.parse(text) returns scan
-    and night.cases.get(scan.case) is some(case)
-    and case.scan == scan
-    and case.instruction.text().bytes == instruction
+// The records that a night has been through.
+pub type Records = Set<List<u8>>
+
+spec fn has_change_of(night: Night, bytes: [u8]) -> Bool {
+  any change in night.history { record(change).bytes == bytes }
 }
 
-// Whether every line is a whole record of a case that the night has, with the same instruction.
-pub spec fn has_cases_of(night: Night, records: [u8]) -> Bool {
-  records.is_empty()
-    or every line in without_last_newline(records).parts('\n') { has_case_of(night, line) }
+pub spec fn has_been_through(night: Night, known: Records) -> Bool {
+  every bytes in known { has_change_of(night, bytes) }
+}
+
+// Whether every line is the whole record of a change that the night has made, with the same
+// outcome.
+pub spec fn has_changes_of(night: Night, records: [u8]) -> Bool {
+  records.is_empty() or every line in without_last_newline(records).parts('\n') {
+    has_change_of(night, line + ['\n'])
+  }
 }
 
 fn without_last_newline(records: [u8]) -> [u8] { records.strip_suffix("\n") else records }
 
-// Answers each recorded scan again, which claims its space unless the night already has that case.
-// Returns how many different cases they were.
-pub fn replay(records: [u8], edit night: Night) -> Int {
-  claim if succeeds { has_cases_of(night, records) }
-  claim night.follows(old night)
+// Makes each recorded change again, unless its record is already known. Returns how many different
+// records there were.
+pub fn replay(records: [u8], edit night: Night, edit known: Records) -> Int {
+  proved require has_been_through(night, known)
+  claim if succeeds { has_changes_of(night, records) }
+  claim night.follows(old night) and has_been_through(night, known)
 
   if records.is_empty() { return 0 }
 
-  var codes = Set<Text>()
+  var seen = Set<[u8]>()
   for line in without_last_newline(records).split('\n') {
-    (scan, instruction) = fields(line) else fail Unusable.damaged
-    answer = night.answer(Scan.parse(scan)) catch _ { fail Unusable.disagrees }
-    if answer.case.instruction.text().bytes != instruction { fail Unusable.disagrees }
-    codes.add(answer.case.scan.case)
+    seen.add(line)
+    whole = concat([line, "\n"])
+    if known.has(whole) { continue }
+
+    (request, _) = fields(line) else fail Unusable.damaged
+    change = redo(request, edit night) catch _ { fail Unusable.disagrees }
+    if record(change).bytes != whole { fail Unusable.disagrees }
+    known.add(whole)
   }
 
-  codes.size
+  seen.size
 }

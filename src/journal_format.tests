@@ -6,24 +6,24 @@ const files = StoreFiles {
 
 fn records_of(lines: [Str]) -> List<Text> {
   var night = Night(files.parse())
-  lines.map(line => record(night.answer(Scan.parse(line)).case))
+  lines.map(line => record(redo(line, edit night)))
 }
 
-// Returns how many cases a restart finds in records that begin at this offset in the file.
+// Returns how many changes a restart finds in records that begin at this offset in the file.
 fn replay_anew(records: [u8], offset: Size = 0) -> Int {
-  var night = Night(files.parse())
+  var night = Night(files.parse()), known: Records = Set()
   kept = finished(records, offset)
-  cases = replay(kept, edit night)
+  changes = replay(kept, edit night, edit known)
   check_unfinished(records[kept.size..], night)
-  cases
+  changes
 }
 
 test "replaying claims the same space again, once" {
   records = records_of(["C1 P 4", "-> P 3 2027-01-20"]).join("")
-  var night = Night(files.parse())
-  for _ in 0..2 { expect replay(records, edit night) == 2 }
+  var night = Night(files.parse()), known: Records = Set()
+  for _ in 0..2 { expect replay(records, edit night, edit known) == 2 }
 
-  expect night.answer(Scan.parse("C3 P 4")).text() == "C3 P 4 -> 3 to shelf S, 1 to back room"
+  expect night.reply(Request.parse("C3 P 4")).text() == "C3 P 4 -> 3 to shelf S, 1 to back room"
 }
 
 test "a last record that's cut short is left out, even if zeros follow" {
@@ -108,6 +108,31 @@ test "a record is refused if its case would now go elsewhere" {
 
 test "a record is refused if its code is already another case's" {
   expect replay_anew(records_of(["C1 P 4"])[0] + records_of(["C1 P 3"])[0]) fails :disagrees
+}
+
+test "a record that's there twice is replayed once, even after its case was cancelled" {
+  records = records_of(["C1 P 8", "count S P 4", "cancel C1", "count S P 0", "C1 P 8"])
+  var night = Night(files.parse()), known: Records = Set()
+  expect replay(records.join("") + records[each(0..5)], edit night, edit known) == 5
+  expect night.reply(Request.parse("C2 P 2")).text() == "C2 P 2 -> 2 to shelf S"
+  expect night.reply(Request.parse("C3 P 1")).text() == "C3 P 1 -> 1 to back room"
+}
+
+test "a correction is refused if it would now move other cases" {
+  count = records_of(["C1 P 8", "count S P 4"])[1]
+  expect replay_anew(each("", records_of(["C1 P 7"])[0].bytes) + count) fails :disagrees
+}
+
+test "a count is dropped whole wherever a crash tears it, however many cases it moves" {
+  scans = List.filled_by(10, at => "{"C".repeat(100)}{at} P 1")
+  records = records_of(scans.map(line => line[..]) + ["count S P 10"])
+  (before, last) = (records[..10].join(""), records[10])
+  expect replay_anew(before + last) == 11
+  for at in 1..last.size - 1 {
+    expect replay_anew(before + last[..at]) == 10
+    torn = concat([before, List.filled(at, u8(0)), last[at..]])
+    expect replay_anew(torn, 4096 - before.size - at) == 10
+  }
 }
 
 test "a header is for one set of store files" {

@@ -1,14 +1,16 @@
 // shelf-or-back-room STORE [--journal FILE]
 //
-// Loads the store, and then answers each scan on standard input as it arrives.
+// Loads the store, and then answers each scan or correction on standard input as it arrives.
 import cli
 import io
 import system
 import ./journal { Journal }
 import ./journal_format { Unusable }
-import ./night { Answer, Conflict, Night, is_rightly_warned, is_safe }
-import ./scan { Scan, Unreadable }
-import ./store { Store }
+import ./night { Conflict, Night, NoCase, Reply }
+import ./request { Request }
+import ./scan { Unreadable }
+import ./shelf { Shelf }
+import ./store { NoRow }
 import ./store_files { Invalid, StoreFiles }
 
 const program = "shelf-or-back-room"
@@ -19,10 +21,11 @@ claim before io.write_stdout(shown) {
 }
 
 claim never uses Stdout except [io.write_stdout, cli.read, cli.report]
-claim never uses files except [files.read, Journal.open, Journal.answer]
+claim never uses files except [files.read, Journal.open, Journal.reply]
 
 // Tells a night stocker where each delivery case goes. Each line of standard input is a scan:
-// CASE SKU UNITS [EXPIRES], such as C104 MILK 18 2027-01-15.
+// CASE SKU UNITS [EXPIRES], such as C104 MILK 18 2027-01-15. Or it's a correction: cancel CASE, or
+// count SHELF SKU UNITS [EXPIRES].
 data Options {
   store: cli.File,     // the folder with products.csv, shelves.csv and counts.csv
   journal: cli.File?,  // keep tonight's cases in FILE, for a restart or for other scanners
@@ -46,46 +49,42 @@ fn read_store_files(folder: Path) -> StoreFiles {
   }
 }
 
-fn warn_of_overfull_shelves(store: Store) {
-  for name, shelf in store.shelves {
-    if shelf.is_overfull() {
-      complain(
-        "{name} will be given nothing, since its counts and facings need more than its width"
-      )
-    }
+fn warn_if_overfull(name: Str, shelf: Shelf) {
+  if shelf.is_overfull() {
+    complain("{name} will be given nothing, since its counts and facings need more than its width")
   }
 }
 
-// Returns none if the scan is refused, after saying why.
-fn answer_line(line: [u8], number: Int, edit night: Night, edit journal: Journal?) -> Answer? {
+// Returns none if the line is refused, after saying why.
+fn answer_line(line: [u8], number: Int, edit night: Night, edit journal: Journal?) -> Reply? {
+  proved require journal is not some(kept) or kept.is_for(night)
+  claim journal is not some(kept) or kept.is_for(night)
   claim night.follows(old night) and (journal is none) == (old journal is none)
   claim if succeeds and result is some(answer) {
-    Scan.parse(line) returns scanned
-      and answer.case.scan == scanned
-      and night.cases.get(scanned.case) == answer.case
-      and is_safe(answer.case, night.store)
-      and (answer.is_repeat or is_rightly_warned(answer.case, night.store))
+    Request.parse(line) returns asked and answer.request() == asked and night.bears_out(answer)
   }
 
   claim if succeeds and result is some(answer) and journal is not none {
-    last Journal.answer returned given and given == answer
+    last Journal.reply returned given and given == answer
   }
 
-  // A scan is refused only if it can't be read, or contradicts an earlier one.
-  claim if succeeds and result is none { Scan.parse failed _ or Night.answer failed _ }
+  // A line is refused only if it can't be read, or the night refuses it.
+  claim if succeeds and result is none { Request.parse failed _ or Night.reply failed _ }
 
   // After a failure of the journal, the night may be ahead of it.
   claim if succeeds {
-    not (Journal.answer failed io.Error) and not (Journal.answer failed Unusable)
+    not (Journal.reply failed io.Error) and not (Journal.reply failed Unusable)
   }
 
   {
-    scan = Scan.parse(line)
-    if edit journal is some(file) { file.answer(edit night, scan) } else { night.answer(scan) }
+    request = Request.parse(line)
+    if edit journal is some(file) { file.reply(edit night, request) } else { night.reply(request) }
   } catch e {
     reason: Text = match e {
       Unreadable(problem) => problem.message
       Conflict(conflict) => "this case was already scanned as {conflict.first.text()}"
+      NoCase(missing) => "there's no standing case {missing.code}"
+      NoRow(missing) => "counts.csv has no row for {missing.sku} on {missing.shelf}"
       Unusable(problem) => fail problem
       io.Error(error) => fail error
     }
@@ -107,7 +106,7 @@ fn run(options: Options) -> Outcome {
     journal = Journal.open(file.path(), journal_format.header(files), edit night)
   }
 
-  warn_of_overfull_shelves(night.store)
+  for name, shelf in night.store.shelves { warn_if_overfull(name, shelf) }
 
   var outcome = Outcome.all_answered, line_number = 0
   io.each_stdin_line(line => {
@@ -115,6 +114,10 @@ fn run(options: Options) -> Outcome {
     if line.trim().is_empty() { return }
 
     if answer_line(line, line_number, edit night, edit journal) is some(answer) {
+      if answer is :counted(report) {
+        warn_if_overfull(report.count.shelf, night.store.shelf(report.count.shelf))
+      }
+
       io.write_stdout("{answer.text()}\n")
     } else {
       outcome = :some_refused

@@ -74,6 +74,21 @@ test "a case is a repeat in joined files that each begin with a byte-order mark"
   })
 }
 
+test "a correction that's refused says why" with scenarios {
+  stderr = """
+    shelf-or-back-room: line 1: there's no standing case C77
+    shelf-or-back-room: line 2: counts.csv has no row for MILK on A1
+    shelf-or-back-room: line 3: counts.csv has no row for BEANS on Z9
+    shelf-or-back-room: line 4: expected cancel CASE
+
+    """
+  input = "cancel C77\ncount A1 MILK 3\ncount Z9 BEANS 3\ncancel BEANS 6"
+  with_store(() => {
+    expect run_command(each("store", journaled), input: input)
+      == CommandResult { exit_code: 1, stderr }
+  })
+}
+
 test "an overfull shelf is reported at the start" with scenarios {
   with_store(() => {
     write_file("store/counts.csv", counts.replace("A1,COLA,22", "A1,COLA,220"))
@@ -137,6 +152,19 @@ test "two scanners with one journal share the space" with scenarios {
     second.type_text("C1 BEANS 5\n")  // This one is refused.
     expect_answer(second, "C1 BEANS 24", "24 to shelf A1 | already scanned")
     expect_answer(first, "C3 BEANS 6", "6 to ledge TOP1")
+  })
+}
+
+test "a scanner goes by another's corrections, and makes each only once" with scenarios {
+  with_store(() => {
+    first = start_command(journaled)
+    expect_answer(first, "C1 BEANS 24", "24 to shelf A1")
+    _ = run_command(journaled, input: "cancel C1\nC1 BEANS 24\ncount A1 BEANS 30")
+    moved = "18 to shelf A1, 6 to ledge TOP1 | was 24 to shelf A1"
+    expect_answer(first, "C1 BEANS 24", "{moved} | already scanned")
+    expect_answer(first, "count A1 BEANS 0", "was 30")
+    _ = run_command(journaled)  // This replaces the file, so the first scanner reads it all again.
+    expect_answer(first, "C2 BEANS 36", "30 to shelf A1, 6 to ledge TOP1")
   })
 }
 

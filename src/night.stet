@@ -62,10 +62,14 @@ pub spec fn Night.follows(self, before: Night) -> Bool {
     and @corrections >= before.corrections
     and (every change in before.history { @history.has(change) })
     and every code, case in before.cases {
-      @cases.get(code) == case or any change in @history {
-        before.corrections < change.corrections <= @corrections and change.reply.corrects(code)
-      }
+      @cases.get(code) == case or @has_corrected(code, before)
     }
+}
+
+pub spec fn Night.has_corrected(self, code: Str, since: Night) -> Bool {
+  any change in @history {
+    since.corrections < change.corrections <= @corrections and change.reply.corrects(code)
+  }
 }
 
 // Whether each stop is a real place of the kind that's shown, where the product and all else fits,
@@ -140,7 +144,7 @@ pub fn Night.new(take store: Store) -> Night {
   Night { opening: proof_only(store), store }
 }
 
-pub fn Night.answer(edit self, scan: Scan) -> Answer {
+fn Night.answer(edit self, scan: Scan) -> Answer {
   // Only a scan that contradicts an earlier one is refused.
   claim fails == ((old @cases).get(scan.case) is some(first) and first.scan != scan)
 
@@ -315,7 +319,7 @@ pub fn Reply.request(self) -> Request {
 
 pub fn Reply.is_repeat(self) -> Bool { self is :scanned(answer) and answer.is_repeat }
 
-pub fn Case.text(self) -> Text {
+fn Case.text(self) -> Text {
   var text = "{@scan.text()} -> {@instruction.text()}"
   if @was is some(earlier) { text.add(" | was {earlier.destinations()}") }
   text
@@ -328,7 +332,7 @@ fn Recounted.text(self) -> Text {
 }
 
 // A repeat is marked, so that nobody takes it for a second case.
-pub fn Answer.text(self) -> Text {
+fn Answer.text(self) -> Text {
   if @is_repeat { "{@case.text()} | already scanned" } else { @case.text() }
 }
 

@@ -114,7 +114,7 @@ pub fn Store.add_count(edit self, count: Count) {
   @shelves_by_sku.get_or_insert(count.sku, []).push(count.shelf)
 }
 
-fn Store.shelf(self, name: Str) -> read Shelf {
+pub fn Store.shelf(self, name: Str) -> read Shelf {
   @shelves.get(name) else panic("a count's shelf exists")
 }
 
