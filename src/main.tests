@@ -4,7 +4,7 @@ import server/scenarios {
   CommandResult, HostProcess, becomes_true, check_concurrent, read_file, run_command, start_command,
   write_file, power_loss, main_host,
 }
-import ./model { Delivery, Model, World }
+import ./model { Delivery, Model, Step, World }
 
 const products: Str = embed "../example/products.csv"
 const shelves: Str = embed "../example/shelves.csv"
@@ -181,6 +181,53 @@ test "whatever fails in a run and in its restart, each case ends up recorded onc
     simulate(() => for _ in 0..2 { _ = run_command(journaled, input: input) })
     expect run_command(journaled, input: input).exit_code == 0
     expect read_file("night") == read_file("undisturbed")
+  })
+}
+
+// The count moves both cases, and then one of them is cancelled.
+test "a crash keeps each correction whole or not at all, and any that was shown" with scenarios {
+  scanned = "C1 BEANS 24\nC2 BEANS 6\n"
+  corrections = ["count A1 BEANS 48\n", "cancel C1\n"]
+  with_store(() => {
+    // What a later run says if none, one or both of the corrections were kept.
+    outcomes = List.filled_by(3, kept => {
+      arguments = "store --journal kept{kept}"
+      _ = run_command(arguments, input: scanned + corrections[..kept].join(""))
+      run_command(arguments, input: scanned + "count A1 BEANS 0").stdout
+    })
+
+    _ = run_command(journaled, input: scanned)
+    shown = simulate(() => run_command(journaled, input: corrections.join(""))).stdout
+    later = run_command(journaled, input: scanned + "count A1 BEANS 0")
+    expect later.exit_code == 0
+    expect outcomes[shown.count("-> was") + shown.count("-> cancelled")..].has(later.stdout)
+  })
+}
+
+test "a correction and another line at once act as if one came after the other" with scenarios {
+  (first, second) = each(
+    ("cancel C1", "cancel C1"),
+    ("cancel C1", "count A1 BEANS 30"),
+    ("count A1 BEANS 30", "C2 BEANS 24"),
+  )
+  with_store(() => {
+    _ = run_command(journaled, input: "C1 BEANS 24")
+    check_concurrent(journaled, journaled, first_input: first, second_input: second)
+  })
+}
+
+test "a run stops if its journal loses a correction" with scenarios {
+  with_store(() => {
+    process = start_command(journaled)
+    expect_answer(process, "C1 BEANS 24", "24 to shelf A1")
+    before = journal_text()
+    process.type_text(each("cancel C1\n", "count A1 BEANS 30\n"))
+    expect becomes_true(1s, () => process.stdout().contains("was"))
+    write_file("night", before)
+    process.type_text("C2 BEANS 24\n")
+    expect process.wait_for_exit(1s) == 2
+    expect process.stderr()
+      == "shelf-or-back-room: the --journal file has lost cases during this run\n"
   })
 }
 
@@ -628,26 +675,74 @@ test "a journal from before may have cases called cancel and count" with scenari
   })
 }
 
-type Scanner = Int where 0 <= it <= 2
-type Mishap = nothing | killed | power_cut
-data Turn { scanner: Scanner, delivery: Delivery, mishap: Mishap }
-
-// Every case is scanned twice, the second time by another scanner.
-test "three scanners that restart at any time answer as one model does" (
-  world: World,
-  turns: [Turn; 8],
-) with scenarios {
-  var model = Model(world.crowded())
+fn with_store_of(model: Model, scene: fn()) {
   (product_rows, shelf_rows, count_rows) = model.files()
   with_store(() => {
     write_file("store/products.csv", product_rows)
     write_file("store/shelves.csv", shelf_rows)
     write_file("store/counts.csv", count_rows)
+    scene()
+  })
+}
+
+test "a place is reported whenever the model finds it overfull" (world: World, steps: [Step; 16])
+    with scenarios {
+  var model = Model(world)
+  with_store_of(copy model, () => {
+    var overfull = [0, 1, 2, 3].filter(at => model.is_overfull(at))
+    for step in steps {
+      if model.reply(step) is not none
+          and step is :tally(tally)
+          and model.is_overfull(tally.place) {
+        overfull.push(tally.place)
+      }
+    }
+
+    stderr = run_command("store", input: steps.map(step => step.line()).join("\n")).stderr
+    reports = stderr.lines().filter(line => is_overfull_report(line))
+    expect reports.size == overfull.size
+    for at, report in reports { expect report.contains(" S{overfull[at]} ") }
+  })
+}
+
+fn is_overfull_report(line: Str) -> Bool { line.contains("will be given nothing") }
+
+type Scanner = Int where 0 <= it <= 2
+type Mishap = nothing | killed | power_cut
+data Turn { scanner: Scanner, delivery: Delivery, mishap: Mishap }
+
+test "three scanners that restart at any time answer as one model does" (
+  world: World,
+  turns: [Turn; 8],
+) with scenarios {
+  expect_one_night(world, turns, List.filled(turns.size, none))
+}
+
+test "so do three that take corrections" (world: World, turns: [Turn; 6], steps: [Step; 6])
+    with scenarios {
+  numbered = List.filled_by(6, at => Turn {
+    ..turns[at],
+    delivery: Delivery { ..turns[at].delivery, case: at },
+  })
+
+  expect_one_night(world, numbered, List.filled_by(6, at => some(steps[at].among(at + 1))))
+}
+
+// Every turn is taken twice, the second time by another scanner. Its extra step is a third one's.
+fn expect_one_night(world: World, turns: [Turn], extra_steps: [Step?]) {
+  var model = Model(world.crowded())
+  with_store_of(copy model, () => {
     var scanners = List.filled_by(3, _ => start_command(journaled))
     for round in 0..2 {
-      for turn in turns {
+      for number, turn in turns {
         at = (turn.scanner + round) % 3
-        expect_as_model(scanners[at], turn.delivery, edit model)
+        expect_as_model(scanners[at], :deliver(turn.delivery), edit model)
+        if extra_steps[number] is some(step) {
+          expect_as_model(scanners[(at + 2) % 3], step, edit model)
+        } else {
+          expect not is_overfull_report(scanners[at].stderr())
+        }
+
         match turn.mishap {
           :nothing => {}
           :killed => {
@@ -664,14 +759,23 @@ test "three scanners that restart at any time answer as one model does" (
   })
 }
 
-fn expect_as_model(scanner: HostProcess, delivery: Delivery, edit model: Model) {
-  (shown, complaints) = (scanner.stdout(), scanner.stderr())
-  scanner.type_text("{delivery.line()}\n")
-  expect becomes_true(1s, () => scanner.stdout() != shown or scanner.stderr() != complaints)
-  if model.answer(delivery) is some(line) {
-    expect scanner.stdout() == "{shown}{line}\n" and scanner.stderr() == complaints
+// A place that a count has left overfull is reported again whenever a scanner starts.
+fn complaints_of(scanner: HostProcess) -> Text {
+  scanner.stderr().lines().filter(line => not is_overfull_report(line)).join("\n")
+}
+
+fn expect_as_model(scanner: HostProcess, step: Step, edit model: Model) {
+  (shown, complaints) = (scanner.stdout(), complaints_of(scanner))
+  scanner.type_text("{step.line()}\n")
+  expect becomes_true(1s, () => scanner.stdout() != shown or complaints_of(scanner) != complaints)
+  if model.reply(step) is some(lines) {
+    expect scanner.stdout() == "{shown}{lines}\n" and complaints_of(scanner) == complaints
   } else {
     expect scanner.stdout() == shown
-    expect scanner.stderr()[complaints.size..].contains("already scanned as C{delivery.case} ")
+    expect complaints_of(scanner)[complaints.size..].contains(match step {
+      :deliver(delivery) => "already scanned as C{delivery.case} "
+      :cancel(case) => "no standing case C{case}"
+      :tally(tally) => "no row for P{tally.sku} on S{tally.place}"
+    })
   }
 }

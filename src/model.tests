@@ -149,6 +149,13 @@ fn Model.fits(self, at: Int, sku: Int, extra: Int) -> Bool {
   width <= place.width
 }
 
+// Whether the place's counts and facings alone need more than its width.
+pub fn Model.is_overfull(self, at: Int) -> Bool {
+  var counted = copy self
+  counted.units.retain(unit => unit.case is none)
+  not counted.fits(at, -1, 0)
+}
+
 // Counted units come first, by row, and then each case's by its age, in the order they went out.
 fn Model.rank(self, unit: Unit) -> (Int, Int) {
   case = unit.case else return (0, unit.place)
