@@ -37,7 +37,9 @@ pub fn DatesOut.latest(self, sku: Str) -> Batch? {
   }
 
   batches = try @by_sku.get(sku)
-  (try batches.last()).value
+  entry = try batches.last()
+  prove Arrival.of(-entry.key.1) is some(arrival) and @has(sku, arrival, entry.value)
+  entry.value
 }
 
 pub fn DatesOut.add(edit self, sku: Str, arrival: Arrival, take batch: Batch) {

@@ -52,6 +52,8 @@ pub fn record(change: Change) -> Text {
 
 // Makes a recorded request again, and returns the change that it would now be recorded as.
 fn redo(text: [u8], edit night: Night) -> Change {
+  claim night.follows(old night) and if succeeds { night.history.has(result) }
+
   // A journal from before there were corrections may have a case called `cancel` or `count`. No
   // correction can be read as a scan.
   request = Request.scan(Scan.parse(text)) catch _ { Request.parse(text) }
@@ -160,15 +162,28 @@ pub fn replay(records: [u8], edit night: Night, edit known: Records) -> Int {
 
   var seen = Set<[u8]>()
   for line in without_last_newline(records).split('\n') {
-    seen.add(line)
-    whole = concat([line, "\n"])
-    if known.has(whole) { continue }
+    invariant night.follows(old night) and has_been_through(night, known)
 
-    (request, _) = fields(line) else fail Unusable.damaged
-    change = redo(request, edit night) catch _ { fail Unusable.disagrees }
-    if record(change).bytes != whole { fail Unusable.disagrees }
-    known.add(whole)
+    seen.add(line)
+    replay_line(line, edit night, edit known)
   }
 
   seen.size
+}
+
+fn replay_line(line: [u8], edit night: Night, edit known: Records) {
+  proved require has_been_through(night, known)
+  claim if succeeds { has_change_of(night, line + ['\n']) }
+  claim night.follows(old night) and has_been_through(night, known)
+  claim every bytes: List<u8> {
+    if has_change_of(old night, bytes) { has_change_of(night, bytes) }
+  }
+
+  whole = concat([line, "\n"])
+  if known.has(whole) { return }
+
+  (request, _) = fields(line) else fail Unusable.damaged
+  change = redo(request, edit night) catch _ { fail Unusable.disagrees }
+  if record(change).bytes != whole { fail Unusable.disagrees }
+  known.add(whole)
 }

@@ -1,16 +1,14 @@
 // One night's standing cases, so that each claims its space only once.
-import ./instruction { Batch, Instruction, units_to }
+import ./case {
+  Case, adds_up, all_is_safe, are_oldest_first, has_real_stops, has_same_places, is_expected,
+  is_rightly_warned, is_safe, others_stand, place_again, stops_are_out, unmoved_stand,
+  warning_stands, withdraw_all,
+}
+import ./instruction { units_to }
 import ./request { Recount, Request }
 import ./scan { Scan }
-import ./shelf { Arrival, Counted, Slot }
-import ./store { Store, puts_out }
-
-pub data Case {
-  scan: Scan,
-  arrival: Arrival,
-  instruction: Instruction,
-  was: Instruction? = none,  // What it was told before its latest move.
-}
+import ./shelf { Arrival, Counted, Shelf, Slot }
+import ./store { Store }
 
 pub type Night {
   pub readonly store: Store,
@@ -22,12 +20,10 @@ pub type Night {
 }
   claim every code, case in @cases { case.scan.case == code and @codes.get(case.arrival) == code }
   // Each case's instruction accounts for all of its units.
-  claim every _, case in @cases {
-    case.instruction.stops.sum(stop => stop.units) + case.instruction.back_room_units
-      == case.scan.units
-  }
+  claim every _, case in @cases { adds_up(case) }
   // Every instruction is still safe to follow, whatever came after it.
   claim every _, case in @cases { is_safe(case, @store) }
+  claim @store.has_room_for_all()
   claim identical(@store.products, @opening.products)
   claim every name, _ in @store.shelves { @opening.shelves.has(name) }
   // Each place is as it began, apart from what it's promised and the rows that were counted again.
@@ -72,39 +68,6 @@ pub spec fn Night.has_corrected(self, code: Str, since: Night) -> Bool {
   }
 }
 
-// Whether each stop is a real place of the kind that's shown, where the product and all else fits,
-// and isn't overhead if the product is chilled or frozen.
-pub spec fn is_safe(case: Case, store: Store) -> Bool {
-  every stop in case.instruction.stops {
-    store.shelves.get(stop.shelf) is some(shelf)
-      and shelf.kind == stop.kind
-      and shelf.would_fit(case.scan.sku, 0)
-      and store.products.get(case.scan.sku) is some(product)
-      and (product.storage == :ambient or shelf.kind != :overhead)
-  }
-}
-
-// Whether the store keeps just the space and the date that the case's instruction calls for.
-spec fn is_expected(case: Case, store: Store) -> Bool {
-  stops = case.instruction.stops
-  (every name, shelf in store.shelves {
-    if any stop in stops { stop.shelf == name } {
-      shelf.expects(case.arrival, case.scan.sku, units_to(stops, name))
-    } else {
-      not shelf.promises.has(case.arrival)
-    }
-  })
-    and every sku: Text, batch: Batch {
-      store.dates_out.has(sku, case.arrival, batch) == puts_out(case.scan, stops, sku, batch)
-    }
-}
-
-// Whether the case has a warning exactly if it expires before stock that's out.
-pub spec fn is_rightly_warned(case: Case, store: Store) -> Bool {
-  date = case.scan.expires else return case.instruction.outlasted_by is none
-  store.calls_for(case.instruction.outlasted_by, case.scan.sku, date)
-}
-
 pub data Answer { case: Case, is_repeat: Bool }
 
 // A count, the one that it replaced, and the cases that it moved, oldest first.
@@ -138,7 +101,7 @@ pub data Conflict { first: Scan }
 pub data NoCase { code: Text }
 
 pub fn Night.new(take store: Store) -> Night {
-  proved require every arrival: Arrival { not store.knows(arrival) }
+  proved require store.has_no_cases()
   claim identical(result.opening, store) and result.cases.is_empty()
 
   Night { opening: proof_only(store), store }
@@ -191,10 +154,20 @@ fn Night.answer(edit self, scan: Scan) -> Answer {
     return Answer { case: first, is_repeat: true }
   }
 
+  proof stops_are_out(@store)
   arrival = @codes.size
   case = Case { scan, arrival, instruction: @store.place(scan, arrival) }
+  proof others_stand(@store, old @store, arrival)
+  proof all_is_safe(@store)
+  proof warning_stands(case, @store, old @store)
   @codes.push(scan.case)
   @cases[scan.case] = case
+  prove every other: Arrival {
+    if other != arrival and @store.knows(other) { (old @store).knows(other) }
+  }
+
+  prove every code, earlier in old @cases { @cases.get(code) == earlier }
+  prove @cases.get(scan.case) == case
   answer = Answer { case, is_repeat: false }
   @history = proof_only(@history + [Change { reply: :scanned(answer), corrections: @corrections }])
   answer
@@ -218,6 +191,8 @@ fn Night.cancel(edit self, code: Str) -> Case {
 
   case = @cases.swap_remove(code) else fail NoCase { code }
   @store.withdraw(case.scan, case.arrival, case.instruction.stops)
+  proof others_stand(@store, old @store, case.arrival)
+  proof all_is_safe(@store)
   @corrections += 1
   @history = proof_only(@history + [Change { reply: :cancelled(case), corrections: @corrections }])
   case
@@ -258,24 +233,93 @@ fn Night.recount(edit self, count: Recount) -> Recounted {
     }
   }
 
-  (was, displaced) = @store.recount(count)
-  for arrival in displaced {
-    case = @cases.get(@codes[arrival]) else panic("only a standing case is promised space")
-    @store.withdraw(case.scan, arrival, case.instruction.stops)
+  // A case is moved only if its units there wouldn't fit beside the counts and the unmoved cases.
+  claim if succeeds {
+    (old @store).shelves.get(count.shelf) is some(before) and any kept: Shelf {
+      kept.has_new_count(before, count.sku, count.units, count.expires)
+        and kept.has_dropped(before, result.moved.map(case => case.arrival))
+    }
   }
 
-  var moved = List<Case>()
-  for arrival in displaced {
-    edit case = @cases.get(@codes[arrival]) else panic("only a standing case is promised space")
-    instruction = @store.place(case.scan, arrival)
-    case.was = replace(edit case.instruction, instruction)
-    moved.push(case)
+  (was, displaced) = @store.recount(count)
+  spec counted = @store
+  prove every arrival in displaced { (old @store).knows(arrival) }
+  withdrawn = cases_of(displaced, @cases, @codes)
+  prove every case in withdrawn { is_expected(case, old @store) }
+  withdraw_all(edit @store, withdrawn)
+  spec emptied = @store
+  moved = place_again(edit @store, withdrawn)
+  prove @store.has_same_counts(counted)
+  prove every arrival: Arrival {
+    displaced.has(arrival) or @store.keeps_the_same(old @store, arrival)
+  }
+
+  prove moved.map(case => case.arrival) == displaced
+  prove has_same_places(@store, old @store)
+  proof unmoved_stand(@store, old @store)
+  update(edit @cases, moved)
+  prove every code, case in @cases {
+    moved.has(case) or ((old @cases).get(code) == case and not displaced.has(case.arrival))
+  }
+
+  prove every _, case in @cases { is_expected(case, @store) }
+  prove every _, case in @cases { has_real_stops(case, @store) }
+
+  proof all_is_safe(@store)
+  prove every arrival: Arrival {
+    if @store.knows(arrival) { (old @store).knows(arrival) }
+  } by {
+    cases displaced.has(arrival)
+  }
+
+  prove every code, before in old @cases {
+    @cases.get(code) is some(after) and after.arrival == before.arrival
   }
 
   report = Recounted { count, was, moved }
+  prove every code, case in old @cases {
+    @cases.get(code) == case or Reply.counted(report).corrects(code)
+  }
+
   @corrections += 1
-  @history = proof_only(@history + [Change { reply: :counted(report), corrections: @corrections }])
+  spec change = Change { reply: :counted(report), corrections: @corrections }
+  @history = proof_only(@history + [change])
+  prove @history.has(change)
+    and every code, case in old @cases { @cases.get(code) == case or change.reply.corrects(code) }
   report
+}
+
+fn cases_of(arrivals: [Arrival], cases: Map<Text, Case>, codes: [Text]) -> List<Case> {
+  proved require every code, case in cases {
+    case.scan.case == code and codes.get(case.arrival) == code
+  }
+
+  proved require every arrival in arrivals {
+    any _, case in cases { case.arrival == arrival }
+  }
+
+  claim result.size == arrivals.size
+  claim every at, case in result {
+    case.arrival == arrivals[at] and cases.get(case.scan.case) == case
+  }
+
+  var found = List<Case>()
+  for arrival in arrivals {
+    found.push(cases.get(codes[arrival]) else panic("only a standing case is promised space"))
+  }
+
+  found
+}
+
+fn update(edit cases: Map<Text, Case>, moved: [Case]) {
+  proved require every case in moved { cases.get(case.scan.case)?.arrival == case.arrival }
+  proved require are_oldest_first(moved)
+  claim every case in moved { cases.get(case.scan.case) == case }
+  claim every code: Text {
+    cases.get(code) == (old cases).get(code) or any case in moved { case.scan.case == code }
+  }
+
+  for case in moved { cases[case.scan.case] = case }
 }
 
 pub fn Night.reply(edit self, request: Request) -> Reply {
@@ -318,12 +362,6 @@ pub fn Reply.request(self) -> Request {
 }
 
 pub fn Reply.is_repeat(self) -> Bool { self is :scanned(answer) and answer.is_repeat }
-
-fn Case.text(self) -> Text {
-  var text = "{@scan.text()} -> {@instruction.text()}"
-  if @was is some(earlier) { text.add(" | was {earlier.destinations()}") }
-  text
-}
 
 fn Recounted.text(self) -> Text {
   var text = "{@count.text()} -> was {@was}"

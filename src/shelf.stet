@@ -4,7 +4,7 @@
 // one unit wide and holds one product. Products share a shelf by dividing its width into lanes.
 import sorted { Entry, SortedMap }
 import time { Date }
-import ./product { Dimensions, Product, Quantity }
+import ./product { Dimensions, Length, Product, Quantity }
 
 // A case is offered to the kinds in this order.
 pub table Kind | label: Str | is_sales_floor: Bool {
@@ -273,13 +273,19 @@ pub fn Shelf.put(edit self, arrival: Arrival, sku: Str, units: Quantity) {
   _ = @promises.put(arrival, Promise { sku, slot: at, units })
 }
 
+// Whether this is `before` without that case's promise, so that whatever fitted there still does.
+pub spec fn Shelf.has_released(self, before: Shelf, arrival: Arrival) -> Bool {
+  not @promises.has(arrival)
+    and @has_same_promises_except(before, arrival)
+    and @has_same_counts(before)
+    and every sku: Text {
+      if before.would_fit(sku, 0) { @would_fit(sku, 0) }
+    }
+}
+
 // Frees any space that a case has claimed here.
 pub fn Shelf.release(edit self, arrival: Arrival) {
-  claim not @promises.has(arrival) and @has_same_promises_except(old self, arrival)
-  claim @has_same_counts(old self)
-  claim every sku: Text {
-    if (old self).would_fit(sku, 0) { @would_fit(sku, 0) }
-  }
+  claim @has_released(old self, arrival)
 
   promise = @promises.remove(arrival) else return
   edit slot = @slots.value_at(promise.slot)
@@ -304,31 +310,209 @@ pub fn Shelf.recount(edit self, sku: Str, counted: Counted, expires: Date?) -> L
 
   // Most counts leave room for everything, and needn't look at each promise.
   fits_its_facings = slot.units == counted or slot.is_within_facings(slot.units)
-  if fits_its_facings and @used_width <= i128(@inside.width) { return [] }
+  if fits_its_facings and @used_width <= i128(@inside.width) {
+    proof promised_slots_have_units(@promises.entries())
+    return []
+  }
 
-  // The shelf goes back to its counts, and each promise is made again if it still fits.
+  @used_width = empty_to_counts(edit @slots)
+  dropped = refill(edit @slots, edit @used_width, @inside.width, @promises)
+  forget(edit @promises, dropped)
+  proof promised_slots_have_units(@promises.entries())
+  dropped.map(entry => entry.key)
+}
+
+// Whether only the slots' units differ.
+spec fn are_same_slots(now: Map<Text, Slot>, was: Map<Text, Slot>) -> Bool {
+  every key: Text {
+    now.position(key) == was.position(key) and match (was.get(key), now.get(key)) {
+      (some(before), some(after)) => after == Slot { ..before, units: after.units }
+      (none, none) => true
+      else => false
+    }
+  }
+}
+
+// Leaves each slot with just its count, and returns the width that they then take.
+fn empty_to_counts(edit slots: Map<Text, Slot>) -> i128 {
+  claim are_same_slots(slots, old slots) and every _, slot in slots { slot.units == slot.counted }
+  claim result == slots.values().sum(slot => width_taken(slot))
+
   var width: i128 = 0
-  for _, edit each in @slots {
-    each.units = each.counted
-    width += each.width()
+  for at in 0..slots.size {
+    invariant are_same_slots(slots, old slots) and slots.size == (old slots).size
+    invariant every done in 0..at { slots.value_at(done).units == slots.value_at(done).counted }
+    invariant width == slots.values()[..at].sum(slot => width_taken(slot))
+
+    edit slot = slots.value_at(at)
+    slot.units = slot.counted
+    width += slot.width()
+  }
+
+  width
+}
+
+spec fn has_room(slots: Map<Text, Slot>, free_width: Int, sku: Str, extra: Int) -> Bool {
+  slot = slots.get(sku) else return false
+  width_holding(slot, slot.units + extra) <= width_taken(slot) + free_width
+    and (slot.facings is not some(facings) or slot.units + extra <= facings * slot.per_lane)
+}
+
+// Adds each promise that still fits to its slot, oldest first, and returns the others.
+fn refill(
+  edit slots: Map<Text, Slot>,
+  edit used_width: i128,
+  width: Length,
+  promises: SortedMap<Arrival, Promise>,
+) -> List<Entry<Arrival, Promise>> {
+  proved require promises.is_valid()
+  proved require every entry in promises.entries() {
+    slots.position(entry.value.sku) == entry.value.slot
+  }
+
+  proved require every _, slot in slots { slot.units == slot.counted }
+  proved require used_width == slots.values().sum(slot => width_taken(slot))
+  claim are_same_slots(slots, old slots)
+    and used_width == slots.values().sum(slot => width_taken(slot))
+  claim every sku, slot in slots {
+    slot.units + units_promised(result, sku)
+      == slot.counted + units_promised(promises.entries(), sku)
+  }
+
+  claim every _, slot in slots {
+    slot.units == slot.counted or (used_width <= width and slot.is_within_facings(slot.units))
+  }
+
+  claim are_ascending(result) and every entry in result {
+    promises.entries().has(entry)
+      and not has_room(slots, width - used_width, entry.value.sku, entry.value.units)
   }
 
   var dropped = List<Entry<Arrival, Promise>>()
-  for entry in @promises.iter() {
-    edit there = @slots.value_at(entry.value.slot)
-    filled = Slot { ..there, units: there.units + entry.value.units }
-    needed = width - there.width() + filled.width()
-    if needed <= i128(@inside.width) and there.is_within_facings(filled.units) {
-      (there.units, width) = (filled.units, needed)
-    } else {
-      dropped.push(entry)
+  proof promises.is_ascending_when_valid()
+  for entry in promises.iter() {
+    invariant are_same_slots(slots, old slots)
+    invariant used_width == slots.values().sum(slot => width_taken(slot))
+    invariant every each in _rest.entries() { promises.entries().has(each) }
+    invariant are_ascending(dropped) and are_ascending(_rest.entries())
+    invariant every earlier in dropped {
+      every later in _rest.entries() { earlier.key < later.key }
+    }
+
+    invariant every sku, slot in slots {
+      slot.units + units_promised(dropped, sku) + units_promised(_rest.entries(), sku)
+        == slot.counted + units_promised(promises.entries(), sku)
+    }
+
+    invariant every _, slot in slots {
+      slot.units == slot.counted or (used_width <= width and slot.is_within_facings(slot.units))
+    }
+
+    invariant every each in dropped { promises.entries().has(each) }
+    invariant every each in dropped {
+      not has_room(slots, width - used_width, each.value.sku, each.value.units)
+    }
+
+    if not add_if_room(edit slots, edit used_width, width, entry.value) { dropped.push(entry) }
+  }
+
+  dropped
+}
+
+fn add_if_room(
+  edit slots: Map<Text, Slot>,
+  edit used_width: i128,
+  width: Length,
+  promise: Promise,
+) -> Bool {
+  proved require slots.position(promise.sku) == promise.slot
+  proved require used_width == slots.values().sum(slot => width_taken(slot))
+  claim result == has_room(old slots, width - old used_width, promise.sku, promise.units)
+  claim are_same_slots(slots, old slots)
+    and used_width == slots.values().sum(slot => width_taken(slot))
+  claim if result { used_width <= width } else { used_width == old used_width }
+  claim every sku, slot in slots {
+    (old slots).get(sku) is some(was)
+      and if result and sku == promise.sku {
+        slot.units == was.units + promise.units and slot.is_within_facings(slot.units)
+      } else {
+        slot == was
+      }
+  }
+
+  // It makes no room for anything else.
+  claim every sku: Text, extra: Quantity {
+    if has_room(slots, width - used_width, sku, extra) {
+      has_room(old slots, width - old used_width, sku, extra)
     }
   }
 
-  @used_width = width
-  for entry in dropped { _ = @promises.remove(entry.key) }
+  edit slot = slots.value_at(promise.slot)
+  filled = Slot { ..slot, units: slot.units + promise.units }
+  needed = used_width - slot.width() + filled.width()
+  if needed > i128(width) or not slot.is_within_facings(filled.units) { return false }
 
-  dropped.map(entry => entry.key)
+  proof more_units_take_no_less_width(slot, promise.units)
+  (slot.units, used_width) = (filled.units, needed)
+  true
+}
+
+proof fn more_units_take_no_less_width(slot: Slot, more: Int) {
+  require more >= 0
+
+  claim width_taken(slot) <= width_holding(slot, slot.units + more)
+  claim every extra: Quantity {
+    width_holding(slot, slot.units + extra) <= width_holding(slot, slot.units + more + extra)
+  }
+}
+
+proof fn promised_slots_have_units(promises: [Entry<Arrival, Promise>]) {
+  claim every sku: Text { units_promised(promises, sku) >= 0 }
+  claim every entry in promises { units_promised(promises, entry.value.sku) > 0 }
+}
+
+spec fn are_ascending(promises: [Entry<Arrival, Promise>]) -> Bool {
+  every later in 0..promises.size {
+    every earlier in 0..later { promises[earlier].key < promises[later].key }
+  }
+}
+
+fn forget(edit promises: SortedMap<Arrival, Promise>, dropped: [Entry<Arrival, Promise>]) {
+  proved require promises.is_valid() and are_ascending(dropped)
+  proved require every entry in dropped { promises.entries().has(entry) }
+  claim promises.is_valid()
+  claim every entry in promises.entries() { (old promises).entries().has(entry) }
+  claim every sku: Text {
+    units_promised(promises.entries(), sku) + units_promised(dropped, sku)
+      == units_promised((old promises).entries(), sku)
+  }
+
+  claim every entry in dropped {
+    (old promises).get(entry.key) == entry.value and not promises.has(entry.key)
+  }
+
+  claim every arrival: Arrival {
+    promises.get(arrival) == (old promises).get(arrival)
+      or any entry in dropped { entry.key == arrival }
+  }
+
+  for at, entry in dropped {
+    invariant promises.is_valid()
+    invariant every each in promises.entries() { (old promises).entries().has(each) }
+    invariant every each in dropped[at..] { promises.get(each.key) == each.value }
+    invariant every each in dropped[..at] { not promises.has(each.key) }
+    invariant every sku: Text {
+      units_promised(promises.entries(), sku) + units_promised(dropped[..at], sku)
+        == units_promised((old promises).entries(), sku)
+    }
+
+    invariant every arrival: Arrival {
+      promises.get(arrival) == (old promises).get(arrival)
+        or any each in dropped[..at] { each.key == arrival }
+    }
+
+    _ = promises.remove(entry.key)
+  }
 }
 
 // Whether this has the promises that `before` had, except these cases'. All that it has kept fits,

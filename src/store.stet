@@ -21,10 +21,17 @@ pub type Store {
         and names.has(name)
     }
   }
-  // A case is offered only to shelves that exist.
-  claim every _, names in @shelves_by_sku {
-    every name in names { @shelves.has(name) }
+  // A case is offered only to shelves that have a slot for it, and to each of them once.
+  claim every sku, names in @shelves_by_sku {
+    are_distinct(names)
+      and every name in names { @shelves.get(name) is some(shelf) and shelf.slots.has(sku) }
   }
+
+spec fn are_distinct(names: [Text]) -> Bool {
+  every later in 0..names.size {
+    every earlier in 0..later { names[earlier] != names[later] }
+  }
+}
 
 // How much of a product a shelf holds before the night's deliveries.
 pub data Count {
@@ -120,6 +127,11 @@ pub fn Store.shelf(self, name: Str) -> read Shelf {
 
 // Returns a product's shelves in the order that a case is offered to them.
 fn Store.route(self, sku: Str) -> List<Text> {
+  claim are_distinct(result)
+  claim every name, shelf in @shelves {
+    if shelf.slots.has(sku) { result.has(name) }
+  }
+
   names = @shelves_by_sku.get(sku) else return []
   names.sorted_by(name => Int(@shelf(name).kind))
 }
@@ -147,7 +159,7 @@ fn share_for(shelf: Shelf, scan: Scan, left: Size) -> Size {
 }
 
 // Whether a row of the counts has this batch of the product on the sales floor.
-spec fn Store.has_counted(self, sku: Str, batch: Batch) -> Bool {
+pub spec fn Store.has_counted(self, sku: Str, batch: Batch) -> Bool {
   @shelves.get(batch.shelf) is some(shelf)
     and shelf.kind == batch.kind
     and shelf.kind != :overhead
@@ -181,7 +193,14 @@ fn Store.latest_counted(self, sku: Str) -> Batch? {
 
   names = try @shelves_by_sku.get(sku)
   var latest: Batch? = none
-  for name in names {
+  for at, name in names {
+    invariant if latest is some(named) { @has_counted(sku, named) }
+    invariant every batch: Batch {
+      if @has_counted(sku, batch) and names[..at].has(batch.shelf) {
+        latest is some(named) and batch.expires <= named.expires
+      }
+    }
+
     shelf = @shelf(name)
     if not shelf.kind.is_sales_floor { continue }
 
@@ -224,19 +243,42 @@ pub spec fn Store.knows(self, arrival: Arrival) -> Bool {
     or any sku: Text, batch: Batch { @dates_out.has(sku, arrival, batch) }
 }
 
-// Whether this is `before`, apart from the space and the date that are kept for one case.
-pub spec fn Store.is_same_except(self, before: Store, arrival: Arrival) -> Bool {
+pub spec fn Store.has_no_cases(self) -> Bool {
+  @dates_out.is_empty() and every _, shelf in @shelves { shelf.promises.is_empty() }
+}
+
+// Whether this has the products, the places and the counts that `before` had.
+pub spec fn Store.has_same_counts(self, before: Store) -> Bool {
   identical(@products, before.products)
     and (every name, _ in @shelves { before.shelves.has(name) })
-    and (every name, was in before.shelves {
-      @shelves.get(name) is some(shelf)
-        and shelf.has_same_counts(was)
-        and shelf.has_same_promises_except(was, arrival)
-    })
-    and every sku: Text, other: Arrival, batch: Batch {
-      other == arrival
-        or @dates_out.has(sku, other, batch) == before.dates_out.has(sku, other, batch)
+    and every name, was in before.shelves {
+      @shelves.get(name) is some(shelf) and shelf.has_same_counts(was)
     }
+}
+
+// Whether this keeps the same space and the same date for a case as `before` did.
+pub spec fn Store.keeps_the_same(self, before: Store, arrival: Arrival) -> Bool {
+  (every name: Text {
+    @shelves.get(name)?.promises.get(arrival) == before.shelves.get(name)?.promises.get(arrival)
+  })
+    and every sku: Text, batch: Batch {
+      @dates_out.has(sku, arrival, batch) == before.dates_out.has(sku, arrival, batch)
+    }
+}
+
+// Whether this is `before`, apart from the space and the date that are kept for one case.
+pub spec fn Store.is_same_except(self, before: Store, arrival: Arrival) -> Bool {
+  @has_same_counts(before)
+    and every other: Arrival { other == arrival or @keeps_the_same(before, other) }
+}
+
+// Whether all that each place has been promised fits there.
+pub spec fn Store.has_room_for_all(self) -> Bool {
+  every _, shelf in @shelves {
+    every arrival: Arrival {
+      if shelf.promises.get(arrival) is some(promise) { shelf.would_fit(promise.sku, 0) }
+    }
+  }
 }
 
 // Decides where a case goes, and claims that space.
@@ -294,15 +336,76 @@ pub fn Store.place(edit self, scan: Scan, arrival: Arrival) -> Instruction {
   }
 
   claim @is_same_except(old self, arrival)
+  claim if (old self).has_room_for_all() { @has_room_for_all() }
   claim result.storage == @products.get(scan.sku)?.storage
+
+  outlasted_by = if scan.expires is some(date) { @later_than(scan.sku, date) } else { none }
+  (stops, back_room_units) = @share_out(scan, arrival)
+  proof each_stop_has_units(stops)
+  if scan.expires is some(expires)
+      and stops.first_where(each => each.kind.is_sales_floor) is some(stop) {
+    @dates_out.add(scan.sku, arrival, Batch { kind: stop.kind, shelf: stop.shelf, expires })
+  }
+
+  Instruction { stops, back_room_units, storage: @products.get(scan.sku)?.storage, outlasted_by }
+}
+
+proof fn each_stop_has_units(stops: [Stop]) {
+  claim every stop in stops { units_to(stops, stop.shelf) > 0 }
+  claim every name: Text {
+    units_to(stops, name) == 0 or any stop in stops { stop.shelf == name }
+  }
+}
+
+// Whether this is `before` once a case has claimed space for this many units, which may be none.
+spec fn has_taken(shelf: Shelf, before: Shelf, arrival: Arrival, sku: Str, units: Int) -> Bool {
+  if units == 0 { return identical(shelf, before) }
+
+  shelf.has_gained(before, sku, units)
+    and shelf.would_fit(sku, 0)
+    and shelf.expects(arrival, sku, units)
+    and shelf.has_same_promises_except(before, arrival)
+}
+
+// Offers a case to each of its shelves. Returns those that took some, and the units that are left.
+fn Store.share_out(edit self, scan: Scan, arrival: Arrival) -> (List<Stop>, Size) {
+  proved require every _, shelf in @shelves { not shelf.promises.has(arrival) }
+  claim result.0.sum(stop => stop.units) + result.1 == scan.units
+  claim identical(self, Store { ..old self, shelves: @shelves })
+  claim every name, _ in @shelves { (old @shelves).has(name) }
+  claim every name, before in old @shelves {
+    @shelves.get(name) is some(after)
+      and has_taken(after, before, arrival, scan.sku, units_to(result.0, name))
+  }
+
+  claim every stop in result.0 {
+    (old @shelves).get(stop.shelf) is some(before)
+      and before.kind == stop.kind
+      and before.could_take(scan.sku, stop.units)
+  }
+
+  claim every _, shelf in old @shelves {
+    if shelf.could_take(scan.sku, scan.units) { result.1 == 0 }
+  }
 
   var stops = List<Stop>(), left: Size = scan.units
   route = @route(scan.sku)
   for at, name in route {
+    invariant every key, _ in @shelves { (old @shelves).has(key) }
+    invariant every later in at..route.size { units_to(stops, route[later]) == 0 }
+    invariant every key, before in old @shelves {
+      @shelves.get(key) is some(now)
+        and has_taken(now, before, arrival, scan.sku, units_to(stops, key))
+    }
+
+    invariant every stop in stops {
+      (old @shelves).get(stop.shelf) is some(before)
+        and before.kind == stop.kind
+        and before.could_take(scan.sku, stop.units)
+    }
+
     invariant left == 0 or every key, before in old @shelves {
-      if before.could_take(scan.sku, scan.units) {
-        route[at..].has(key) and @shelves.get(key) is some(now) and identical(now, before)
-      }
+      if before.could_take(scan.sku, scan.units) { route[at..].has(key) }
     }
 
     edit shelf = @shelves.get(name) else panic("a count's shelf exists")
@@ -314,31 +417,17 @@ pub fn Store.place(edit self, scan: Scan, arrival: Arrival) -> Instruction {
     left -= units
   }
 
-  var instruction = Instruction {
-    stops,
-    back_room_units: left,
-    storage: @products.get(scan.sku)?.storage,
-  }
-
-  if scan.expires is some(expires) {
-    instruction.outlasted_by = @later_than(scan.sku, expires)
-    if instruction.stops.first_where(each => each.kind.is_sales_floor) is some(stop) {
-      @dates_out.add(scan.sku, arrival, Batch { kind: stop.kind, shelf: stop.shelf, expires })
-    }
-  }
-
-  instruction
+  (stops, left)
 }
 
 // Frees the space that a case has claimed at these stops, and takes its date off the sales floor.
 pub fn Store.withdraw(edit self, scan: Scan, arrival: Arrival, stops: [Stop]) {
   claim @is_same_except(old self, arrival)
+  claim if (old self).has_room_for_all() { @has_room_for_all() }
   claim every name, was in old @shelves {
     @shelves.get(name) is some(shelf)
       and if any stop in stops { stop.shelf == name } {
-        not shelf.promises.has(arrival) and every sku: Text {
-          if was.would_fit(sku, 0) { shelf.would_fit(sku, 0) }
-        }
+        shelf.has_released(was, arrival)
       } else {
         identical(shelf, was)
       }
@@ -350,7 +439,17 @@ pub fn Store.withdraw(edit self, scan: Scan, arrival: Arrival, stops: [Stop]) {
         and not (sku == scan.sku and scan.expires == batch.expires))
   }
 
-  for stop in stops {
+  for at, stop in stops {
+    invariant every name, _ in @shelves { (old @shelves).has(name) }
+    invariant every name, was in old @shelves {
+      @shelves.get(name) is some(now)
+        and if any done in stops[..at] { done.shelf == name } {
+          now.has_released(was, arrival)
+        } else {
+          identical(now, was)
+        }
+    }
+
     edit shelf = @shelves.get(stop.shelf) else panic("a stop's shelf exists")
     shelf.release(arrival)
   }
@@ -370,6 +469,11 @@ pub fn Store.recount(edit self, count: Recount) -> (Counted, List<Arrival>) {
       and @shelves.get(count.shelf) is some(after)
       and after.has_new_count(before, count.sku, count.units, count.expires)
       and after.has_dropped(before, result.1)
+  }
+
+  claim if (old self).has_room_for_all() { @has_room_for_all() }
+  claim if succeeds {
+    every arrival: Arrival { result.1.has(arrival) or @keeps_the_same(old self, arrival) }
   }
 
   claim @has_same_shelves_except(old self, count.shelf)

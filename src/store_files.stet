@@ -56,8 +56,12 @@ fn each_row<T: Csv + Owned>(file: Str, text: Str, add: fn(T) fails Mistake) {
 }
 
 pub fn StoreFiles.parse(self) -> Store {
+  claim if succeeds { result.has_no_cases() }
+
   var store = Store()
   each_row<ProductRow>("products.csv", @products, row => {
+    invariant store.has_no_cases()
+
     unit = Dimensions { width: row.width_mm, height: row.height_mm, depth: row.depth_mm }
     store.add_product(row.sku, Product {
       unit,
@@ -67,11 +71,15 @@ pub fn StoreFiles.parse(self) -> Store {
   })
 
   each_row<ShelfRow>("shelves.csv", @shelves, row => {
+    invariant store.has_no_cases()
+
     inside = Dimensions { width: row.width_mm, height: row.height_mm, depth: row.depth_mm }
     store.add_shelf(row.shelf, row.kind, inside)
   })
 
   each_row<CountRow>("counts.csv", @counts, row => {
+    invariant store.has_no_cases()
+
     CountRow { shelf, sku, units, facings, expires } = row
     store.add_count(Count { shelf, sku, units, facings, expires })
   })
