@@ -146,6 +146,17 @@ fn Night.answer(edit self, scan: Scan) -> Answer {
     }
   }
 
+  // It's the newest case, and nothing changes for any other.
+  claim if succeeds and not result.is_repeat {
+    (every _, earlier in old @cases { earlier.arrival < result.case.arrival })
+      and not (old @store).knows(result.case.arrival)
+      and @store.is_same_except(old @store, result.case.arrival)
+  }
+
+  claim every code: Text {
+    code == scan.case or @cases.get(code) == (old @cases).get(code)
+  }
+
   // A case that was scanned before claims no more space.
   claim if (old @cases).has(scan.case) { identical(self, old self) }
 
@@ -198,6 +209,19 @@ fn Night.cancel(edit self, code: Str) -> Case {
   case
 }
 
+// Cancelling a case that's just been scanned leaves every case, count, promise and date as it was.
+// This is here for its claim, which needs two calls.
+pub fn Night.scan_and_cancel(edit self, scan: Scan) {
+  proved require not @cases.has(scan.case)
+  claim succeeds
+  claim every code: Text { @cases.get(code) == (old @cases).get(code) }
+  claim @store.has_same_counts(old @store)
+  claim every arrival: Arrival { @store.keeps_the_same(old @store, arrival) }
+
+  _ = @answer(scan)
+  _ = @cancel(scan.case)
+}
+
 fn Night.recount(edit self, count: Recount) -> Recounted {
   claim succeeds
     == ((old @store).shelves.get(count.shelf) is some(listed) and listed.slots.has(count.sku))
@@ -247,7 +271,6 @@ fn Night.recount(edit self, count: Recount) -> Recounted {
   withdrawn = cases_of(displaced, @cases, @codes)
   prove every case in withdrawn { is_expected(case, old @store) }
   withdraw_all(edit @store, withdrawn)
-  spec emptied = @store
   moved = place_again(edit @store, withdrawn)
   prove @store.has_same_counts(counted)
   prove every arrival: Arrival {
