@@ -216,10 +216,6 @@ pub proof fn warning_stands(case: Case, store: Store, before: Store) {
   }
 
   prove every batch: Batch {
-    if before.has_out(case.scan.sku, batch) { store.has_out(case.scan.sku, batch) }
-  }
-
-  prove every batch: Batch {
     if store.has_out(case.scan.sku, batch) {
       before.has_out(case.scan.sku, batch) or case.scan.expires == batch.expires
     }

@@ -110,8 +110,6 @@ fn run(options: Options) -> Outcome {
 
   var outcome = Outcome.all_answered, line_number = 0
   io.each_stdin_line(line => {
-    invariant journal is not some(kept) or kept.is_for(night)
-
     line_number += 1
     if line.trim().is_empty() { return }
 

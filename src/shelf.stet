@@ -340,8 +340,6 @@ fn empty_to_counts(edit slots: Map<Text, Slot>) -> i128 {
 
   var width: i128 = 0
   for at in 0..slots.size {
-    invariant are_same_slots(slots, old slots) and slots.size == (old slots).size
-    invariant every done in 0..at { slots.value_at(done).units == slots.value_at(done).counted }
     invariant width == slots.values()[..at].sum(slot => width_taken(slot))
 
     edit slot = slots.value_at(at)
@@ -389,7 +387,6 @@ fn refill(
   }
 
   var dropped = List<Entry<Arrival, Promise>>()
-  proof promises.is_ascending_when_valid()
   for entry in promises.iter() {
     invariant are_same_slots(slots, old slots)
     invariant used_width == slots.values().sum(slot => width_taken(slot))

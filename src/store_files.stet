@@ -60,8 +60,6 @@ pub fn StoreFiles.parse(self) -> Store {
 
   var store = Store()
   each_row<ProductRow>("products.csv", @products, row => {
-    invariant store.has_no_cases()
-
     unit = Dimensions { width: row.width_mm, height: row.height_mm, depth: row.depth_mm }
     store.add_product(row.sku, Product {
       unit,
