@@ -346,6 +346,19 @@ fn update(edit cases: Map<Text, Case>, moved: [Case]) {
 }
 
 pub fn Night.reply(edit self, request: Request) -> Reply {
+  // It's the reply of the method for that kind of request, and only they refuse one.
+  claim if fails {
+    Night.answer failed _ or Night.cancel failed _ or Night.recount failed _
+  }
+
+  claim if succeeds {
+    match result {
+      :scanned(answer) => last Night.answer returned given and given == answer
+      :cancelled(case) => last Night.cancel returned given and given == case
+      :counted(report) => last Night.recount returned given and given == report
+    }
+  }
+
   claim if fails { identical(self, old self) }
   claim if succeeds { result.request() == request and @bears_out(result) }
 
