@@ -36,7 +36,8 @@ With a journal, these hold across restarts and between scanners too.
   count that leaves it so. It's given nothing until a count brings it back into use.
 - An unknown product goes to the back room, with a warning to check whether it has to be kept cold.
 - What's "already out" is the product's stock on home shelves and displays, but not on ledges, by
-  the corrected counts and the standing cases. A case is warned about if it expires before any of it.
+  the corrected counts and the standing cases. A case is warned about if it expires before any of
+  it.
 - An expiry warning names the place with the latest date. Among equal dates, that's counted stock
   first, by row, and then the oldest case's first destination.
 - A warning never changes where the case goes. Stock with no date causes none. Dates aren't compared
