@@ -1,10 +1,7 @@
 # Notes
 
 ## Open questions
-The spec leaves these open. Each has the answer that the program gives today.
-- **Should moves be shown again after a crash?** A count's moves are shown once, on the scanner that
-  took the count. If that one dies after keeping the count but before showing it, the moves stand
-  unseen, and giving the count again moves nothing. Scanning a case shows its latest line.
+There are none.
 
 ## Rules that must always hold
 A case stands until it's cancelled.
@@ -17,8 +14,10 @@ A case stands until it's cancelled.
 6. When a case is placed or moved, I'm not sent to the back room if it would all fit on one of its
    shelves.
 7. A standing case's instruction changes only when a count leaves no room for it, and then I'm shown
-   the new one.
+   the new one, unless my scanner dies during that count.
 8. Cancelling the new case that I've just scanned leaves the night as if I had never scanned it.
+9. When a case is placed or moved, nothing goes to the back room if the ledge above one of its
+   shelves or displays can take all that's left of it. By rule 3, no ledge can take chilled goods.
 
 With a journal, these hold across restarts and between scanners too.
 
@@ -27,7 +26,12 @@ With a journal, these hold across restarts and between scanners too.
 - Part of a case goes to a shelf or a display if it's at least a quarter of the case, or at least as
   many units as are there already. So an empty shelf is always served. The ledge takes all that's
   left of a case or nothing, since a split there sells nothing.
-- Places of the same kind are tried in the order of their rows in counts.csv.
+- Places of the same kind are tried in the order of their rows in counts.csv. Named ledges where the
+  product has no row follow its other ledges, once each, in the order that the shelves and displays
+  beneath them are tried.
+- A product with a row on a shelf or a display may use the ledge that's named above it, as if it had
+  a row there with 0 units, no facings and no date. If it does have a row there, that's used
+  instead. If it has none and is too wide, tall or deep for the ledge, it doesn't use it.
 - counts.csv is trusted about where a product belongs, apart from rule 3. The program doesn't know
   which shelves or displays are refrigerated.
 - A product's facings are kept for it even while they're empty. A count above its facings takes the
@@ -51,10 +55,15 @@ With a journal, these hold across restarts and between scanners too.
 - After a count, the standing cases that send units to that place are gone through, oldest first.
   Each keeps its instruction if those units fit beside the counts and the cases kept so far. The
   others are all withdrawn from everywhere, and then placed again, oldest first, as new scans are.
+- A count's moves are shown once, on the scanner that took the count. If that one dies after keeping
+  the count but before showing it, the moves stand unseen, and giving the count again moves nothing.
+  Scanning a case shows its latest line.
 - Neither a move nor a repeat changes a case's age. A case that isn't moved keeps its line, warning
   and all, even where space has come free.
 - A correction is refused like a bad scan, and changes nothing, if it's malformed, if no case with
   that code stands, or if there's no such row.
+- A product can be counted on a ledge that's named above one of its shelves, unless it's too large
+  for that ledge. So can a chilled one, which then takes up width there but is never sent there.
 - `cancel` and `count` can't be a case's code. A case that has one in a journal from before still
   stands, and can be cancelled.
 - The store's files are never written.
@@ -63,6 +72,9 @@ With a journal, these hold across restarts and between scanners too.
 - If a standing case's code comes again with other contents, that scan is refused.
 - A row for a product that's too wide, tall or deep for its shelf stops the run, as does any other
   mistake in the store's files.
+- If a shelf's `ledge` isn't a listed ledge, or a ledge has a `ledge` of its own, the run stops with
+  that shelf's name, even if it has no rows in counts.csv.
+- Since the `ledge` column may be left out, one with a misspelled heading is ignored like any other.
 - A store file needn't end with a newline. So one that's cut short can pass for whole, and a last
   count of 18 that's cut to 1 would overfill its shelf.
 - Codes are single words with no invisible characters, and their case matters. Blank lines are
