@@ -204,6 +204,22 @@ test "a crash keeps each correction whole or not at all, and any that was shown"
   })
 }
 
+test "after a crash in a count, giving it again and rescanning shows every move" with scenarios {
+  (scanned, count) = ("C1 BEANS 24\nC2 BEANS 6\n", "count A1 BEANS 48\n")
+  moves = [
+    "C1 BEANS 24 -> 24 to ledge TOP1 | was 24 to shelf A1",
+    "C2 BEANS 6 -> 6 to ledge TOP1 | was 6 to shelf A1",
+  ]
+  with_store(() => {
+    _ = run_command(journaled, input: scanned)
+    shown = simulate(() => run_command(journaled, input: count)).stdout
+    again = run_command(journaled, input: count).stdout
+    if shown != "" { expect again == "count A1 BEANS 48 -> was 48\n" }
+    expect run_command(journaled, input: scanned)
+      == CommandResult { stdout: moves.map(line => "{line}{repeat_mark}\n").join("") }
+  })
+}
+
 test "a correction and another line at once act as if one came after the other" with scenarios {
   (first, second) = each(
     ("cancel C1", "cancel C1"),
