@@ -10,6 +10,7 @@ import ./shelf { Arrival, Counted, Kind, Shelf, Units, is_within }
 pub type Store {
   pub readonly products: Map<Text, Product> = Map(),
   pub readonly shelves: Map<Text, Shelf> = Map(),
+  pub readonly ledges: Map<Text, Text> = Map(),  // The ledge above each shelf that names one.
   shelves_by_sku: Map<Text, List<Text>> = Map(),
   pub readonly dates_out: DatesOut = DatesOut(),
 }
@@ -88,6 +89,19 @@ pub fn Store.add_shelf(edit self, name: Str, kind: Kind, inside: Dimensions) {
 
   if @shelves.has(name) { fail Mistake { message: "shelf {name} is listed twice" } }
   @shelves[name] = Shelf(kind, inside)
+}
+
+// Names the ledge above a home shelf or a display.
+pub fn Store.name_ledge(edit self, name: Str, ledge: Str) {
+  if @shelf(name).kind == :overhead {
+    fail Mistake { message: "shelf {name} is a ledge, so it can't have a ledge of its own" }
+  }
+
+  if @shelves.get(ledge)?.kind != Kind.overhead {
+    fail Mistake { message: "shelf {name} has {ledge} above it, which isn't a listed ledge" }
+  }
+
+  @ledges[name] = ledge
 }
 
 pub fn Store.add_count(edit self, count: Count) {

@@ -11,7 +11,9 @@ pub data StoreFiles { products: Text, shelves: Text, counts: Text }
 pub data Invalid { file: Text, reason: Text }
 
 // Every column has to be there, even if its cells may be empty. Otherwise a misspelled heading
-// would quietly turn off a limit or a warning.
+// would quietly turn off a limit or a warning. Only these may be left out.
+const optional_columns: [Str] = ["ledge"]
+
 data ProductRow {
   sku: Code,
   width_mm: Length,
@@ -21,7 +23,15 @@ data ProductRow {
   max_stack: Quantity?,
 }
 
-data ShelfRow { shelf: Code, kind: Kind, width_mm: Length, height_mm: Length, depth_mm: Length }
+data ShelfRow {
+  shelf: Code,
+  kind: Kind,
+  width_mm: Length,
+  height_mm: Length,
+  depth_mm: Length,
+  ledge: Text?,  // It's any text, so that a bad one is refused with its shelf's name.
+}
+
 data CountRow { shelf: Code, sku: Code, units: Counted, facings: Quantity?, expires: Date? }
 
 ProductRow is Csv
@@ -35,12 +45,12 @@ fn each_row<T: Csv + Owned>(file: Str, text: Str, add: fn(T) fails Mistake) {
     if rows.names.is_empty() { fail Mistake { message: "the row of headings is missing" } }
     while rows.next() {
       line = rows.line
-      add(rows.decode<T>(csv.RecordOptions { trim_cells: true }))
+      add(rows.decode<T>(csv.RecordOptions { trim_cells: true, allow_missing: optional_columns }))
     }
 
     // Reading a row checks the headings, but there may have been no rows.
     for column in csv.column_names<T>() {
-      if not rows.names.any(name => name.trim() == column) {
+      if not optional_columns.has(column) and not rows.names.any(name => name.trim() == column) {
         fail Mistake { message: "{column}: there's no column with this name" }
       }
     }
@@ -73,6 +83,13 @@ pub fn StoreFiles.parse(self) -> Store {
 
     inside = Dimensions { width: row.width_mm, height: row.height_mm, depth: row.depth_mm }
     store.add_shelf(row.shelf, row.kind, inside)
+  })
+
+  // A ledge may be listed after a shelf that names it.
+  each_row<ShelfRow>("shelves.csv", @shelves, row => {
+    invariant store.has_no_cases()
+
+    if row.ledge is some(ledge) { store.name_ledge(row.shelf, ledge) }
   })
 
   each_row<CountRow>("counts.csv", @counts, row => {

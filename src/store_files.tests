@@ -92,3 +92,33 @@ test "each file needs every one of its headings, whether or not it has rows" {
     }
   }
 }
+
+// The ledge L is listed between the shelf S and these rows.
+fn with_ledges(rows: Str) -> Text {
+  shelves =
+    "shelf,ledge,kind,width_mm,height_mm,depth_mm\nS,L,home,500,200,600\nL,,overhead,1,1,1\n"
+  problem(StoreFiles { ..files, shelves: shelves + rows })
+}
+
+test "several shelves may name a ledge that's listed before or after them, or name none" {
+  expect with_ledges("T,L,home,1,1,1\nD, L ,promotion,1,1,1\nU,,home,1,1,1\nV, ,home,1,1,1")
+    == "none"
+}
+
+test "a shelf whose ledge isn't a listed ledge is refused by name" {
+  ledge = each("M", "l", "L 2", "L\u{200b}", "S", "D", "T")
+  expect with_ledges("T,{ledge},{each("home", "promotion")},1,1,1\nD,,promotion,1,1,1")
+    == "shelves.csv: shelf T has {ledge} above it, which isn't a listed ledge, on line 4"
+}
+
+test "a ledge with a ledge of its own is refused by name" {
+  expect with_ledges("M,{each("L", "M", "S", "X")},overhead,1,1,1")
+    == "shelves.csv: shelf M is a ledge, so it can't have a ledge of its own, on line 4"
+}
+
+test "a column that's only like `ledge`, or is in another file, is still ignored" {
+  heading = each("Ledge", "ledges", "edge", "ledge_mm")
+  shelves = "shelf,kind,width_mm,height_mm,depth_mm,{heading}\nS,home,500,200,600,X\n"
+  counts = "shelf,sku,units,facings,expires,ledge\nS,P,2,4,,X\n"
+  expect problem(StoreFiles { ..files, shelves, counts }) == "none"
+}
