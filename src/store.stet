@@ -135,6 +135,26 @@ pub fn Store.add_count(edit self, count: Count) {
   @shelves_by_sku.get_or_insert(count.sku, []).push(count.shelf)
 }
 
+// Gives each product an empty slot on the ledges that are named above it. This comes after the last
+// count, so that a product's own rows are used instead, and are tried first.
+pub fn Store.open_ledges(edit self) {
+  if @ledges.is_empty() { return }
+
+  for sku in @shelves_by_sku.keys() {
+    for name in @route(sku) {
+      if @ledges.get(name) is some(ledge) { @open_ledge(ledge, sku) }
+    }
+  }
+}
+
+fn Store.open_ledge(edit self, ledge: Str, sku: Str) {
+  product = @products.get(sku) else panic("a count's product exists")
+  above = @shelf(ledge)
+  if above.slots.has(sku) or not above.is_large_enough(product) { return }
+
+  @add_count(Count { shelf: ledge, sku, units: 0 }) catch _ { panic("nothing contradicts it") }
+}
+
 pub fn Store.shelf(self, name: Str) -> read Shelf {
   @shelves.get(name) else panic("a count's shelf exists")
 }

@@ -99,5 +99,6 @@ pub fn StoreFiles.parse(self) -> Store {
     store.add_count(Count { shelf, sku, units, facings, expires })
   })
 
+  store.open_ledges()
   store
 }
