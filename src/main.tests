@@ -937,7 +937,7 @@ test "three scanners that restart at any time answer as one model does" (
   world: World,
   turns: [Turn; 8],
 ) with scenarios {
-  expect_one_night(world, turns, List.filled(turns.size, none))
+  expect_one_night(world.crowded(), turns, List.filled(turns.size, none))
 }
 
 test "so do three that take corrections" (world: World, turns: [Turn; 6], steps: [Step; 6])
@@ -947,12 +947,13 @@ test "so do three that take corrections" (world: World, turns: [Turn; 6], steps:
     delivery: Delivery { ..turns[at].delivery, case: at },
   })
 
-  expect_one_night(world, numbered, List.filled_by(6, at => some(steps[at].among(at + 1))))
+  extra_steps = List.filled_by(6, at => some(steps[at].among(at + 1)))
+  expect_one_night(each(world.crowded(), world.under_ledges()), numbered, extra_steps)
 }
 
 // Every turn is taken twice, the second time by another scanner. Its extra step is a third one's.
 fn expect_one_night(world: World, turns: [Turn], extra_steps: [Step?]) {
-  var model = Model(world.crowded())
+  var model = Model(world)
   with_store_of(copy model, () => {
     var scanners = List.filled_by(3, _ => start_command(journaled))
     for round in 0..2 {

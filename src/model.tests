@@ -2,8 +2,8 @@
 // remembers every date, and it uses none of the program's code.
 
 type Side = Int where 2 <= it <= 4
-type Span = Int where 4 <= it <= 16
-type Width = Int where 4 <= it <= 32
+type Span = Int where 3 <= it <= 16
+type Width = Int where 3 <= it <= 32
 type Few = Int where 1 <= it <= 3
 type Day = Int where 1 <= it <= 4
 type OnShelf = Int where 0 <= it <= 6
@@ -27,7 +27,15 @@ table Fixture | word: Str {
 
 data Item { width: Side, height: Side, depth: Side, stack: Few, climate: Climate }
 data Row { units: OnShelf, facings: Few?, day: Day? }
-data Place { fixture: Fixture, width: Width, height: Span, depth: Span, rows: [Row?; 4] }
+
+data Place {
+  fixture: Fixture,
+  width: Width,
+  height: Span,
+  depth: Span,
+  ledge: Index?,
+  rows: [Row?; 4],
+}
 
 pub data World { items: [Item; 4], places: [Place; 4] }
 pub data Delivery { case: Number, sku: Sku, units: InCase, day: Day? }
@@ -80,7 +88,55 @@ pub fn World.crowded(self) -> World {
   world
 }
 
-pub fn Model.new(world: World) -> Model {
+// Returns the world with two small shelves or displays, and two ledges that they may name. The
+// ledges have few rows, and are too small for some products. Most products may go overhead.
+pub fn World.under_ledges(self) -> World {
+  var world = copy self
+  for edit item in world.items {
+    if item.climate == :frozen { item.climate = :ambient }
+  }
+
+  for at in 0..4 {
+    edit place = world.places[at]
+    if at % 2 == 0 {
+      (place.fixture, place.height, place.depth) =
+        (:overhead, 3 + place.height % 4, 3 + place.depth % 4)
+      for edit row in place.rows {
+        if row?.units != 1 { row = none }
+      }
+    } else {
+      if place.fixture == :overhead { place.fixture = :home }
+      (place.width, place.height, place.depth) = (4 + place.width / 4, 4, 4)
+      place.ledge = (place.ledge else at) / 2 * 2
+    }
+  }
+
+  world
+}
+
+fn is_too_large(item: Item, place: Place) -> Bool {
+  item.width > place.width or item.height > place.height or item.depth > place.depth
+}
+
+// Returns the world without the rows and the ledges that would stop the run.
+fn World.without_mistakes(self) -> World {
+  var world = copy self
+  for edit place in world.places {
+    if place.ledge is some(above)
+        and (place.fixture == :overhead or @places[above].fixture != :overhead) {
+      place.ledge = none
+    }
+
+    for sku, item in @items {
+      if is_too_large(item, place) { place.rows[sku] = none }
+    }
+  }
+
+  world
+}
+
+pub fn Model.new(drawn: World) -> Model {
+  world = drawn.without_mistakes()
   var units = List<Unit>()
   for at, place in world.places {
     for sku, listed in place.rows {
@@ -101,10 +157,13 @@ pub fn Model.files(self) -> (Text, Text, Text) {
     )
   }
 
-  var shelves = "shelf,kind,width_mm,height_mm,depth_mm\n"
+  has_column = @world.places.any(place => place.ledge is not none)
+  var shelves = "shelf,kind,width_mm,height_mm,depth_mm{if has_column { ",ledge" } else { "" }}\n"
   var counts = "shelf,sku,units,facings,expires\n"
   for at, place in @world.places {
-    shelves.add("S{at},{place.fixture.name},{place.width},{place.height},{place.depth}\n")
+    shelves.add("S{at},{place.fixture.name},{place.width},{place.height},{place.depth}")
+    if has_column { shelves.add(place.ledge.map(above => ",S{above}") else ",") }
+    shelves.add("\n")
     for sku, listed in place.rows {
       row = listed else continue
       facings = row.facings.map(lanes => "{lanes}") else ""
@@ -138,12 +197,11 @@ fn Model.count(self, at: Int, sku: Int) -> Int {
 fn Model.fits(self, at: Int, sku: Int, extra: Int) -> Bool {
   place = @world.places[at]
   var width = 0
-  for other, listed in place.rows {
-    row = listed else continue
+  for other, row in place.rows {
     item = @world.items[other]
     lanes = lanes_needed(place, item, @count(at, other) + if other == sku { extra } else { 0 })
-    if other == sku and row.facings is some(facings) and lanes > facings { return false }
-    width += max(lanes, row.facings else 0) * item.width
+    if other == sku and row?.facings is some(facings) and lanes > facings { return false }
+    width += max(lanes, row?.facings else 0) * item.width
   }
 
   width <= place.width
@@ -178,6 +236,24 @@ fn Model.warning(self, delivery: Delivery) -> Text {
   warning
 }
 
+// Returns the places that a product may use, in the order that they're tried.
+fn Model.places_for(self, sku: Int) -> List<Int> {
+  var with_rows = List<Int>()
+  for fixture in [Fixture.home, Fixture.promotion, Fixture.overhead] {
+    for at, place in @world.places {
+      if place.fixture == fixture and place.rows[sku] is not none { with_rows.push(at) }
+    }
+  }
+
+  var places = copy with_rows
+  for at in with_rows {
+    above = @world.places[at].ledge else continue
+    if not is_too_large(@world.items[sku], @world.places[above]) { places.push_unique(above) }
+  }
+
+  places
+}
+
 // Returns the destinations and any warning.
 fn Model.unpack(edit self, delivery: Delivery) -> (Text, Text) {
   sku = delivery.sku
@@ -189,23 +265,21 @@ fn Model.unpack(edit self, delivery: Delivery) -> (Text, Text) {
 
   warning = @warning(delivery)
   var left: Int = delivery.units, parts = List<Text>()
-  for fixture in [Fixture.home, Fixture.promotion, Fixture.overhead] {
-    for at in 0..4 {
-      if @world.places[at].fixture != fixture or @world.places[at].rows[sku] is none { continue }
-      if fixture == :overhead and item.climate != :ambient { continue }
+  for at in @places_for(sku) {
+    fixture = @world.places[at].fixture
+    if fixture == :overhead and item.climate != :ambient { continue }
 
-      var part = 0
-      while part < left and @fits(at, sku, part + 1) { part += 1 }
-      is_worthwhile = F64(part) >= F64(delivery.units) / 4.0 or part >= @count(at, sku)
-      if part == 0 or (part < left and (fixture == :overhead or not is_worthwhile)) { continue }
+    var part = 0
+    while part < left and @fits(at, sku, part + 1) { part += 1 }
+    is_worthwhile = F64(part) >= F64(delivery.units) / 4.0 or part >= @count(at, sku)
+    if part == 0 or (part < left and (fixture == :overhead or not is_worthwhile)) { continue }
 
-      for _ in 0..part {
-        @units.push(Unit { place: at, sku, day: delivery.day, case: delivery.case })
-      }
-
-      parts.push("{part} to {fixture.word} S{at}")
-      left -= part
+    for _ in 0..part {
+      @units.push(Unit { place: at, sku, day: delivery.day, case: delivery.case })
     }
+
+    parts.push("{part} to {fixture.word} S{at}")
+    left -= part
   }
 
   if left > 0 { parts.push("{left} to {item.climate.room}") }
@@ -235,11 +309,11 @@ pub fn Model.cancel(edit self, case: Int) -> Text? {
 // Returns the lines that should be printed, or none if the correction should be refused.
 pub fn Model.recount(edit self, tally: Tally) -> Text? {
   at = tally.place
-  if tally.sku >= 4 { return none }
-  if edit @world.places[at].rows[tally.sku] is not some(row) { return none }
+  if tally.sku >= 4 or not @places_for(tally.sku).has(at) { return none }
 
-  row.day = tally.day else row.day
-  day = row.day
+  // A named ledge may have no row to keep a date in, but no date up there is ever out.
+  day = tally.day else @world.places[at].rows[tally.sku]?.day
+  if edit @world.places[at].rows[tally.sku] is some(row) { row.day = day }
   was = @units.count(unit => unit.place == at and unit.sku == tally.sku and unit.case is none)
   @units.retain(unit => not (unit.place == at and unit.sku == tally.sku and unit.case is none))
   for _ in 0..tally.units { @units.push(Unit { place: at, sku: tally.sku, day }) }

@@ -105,7 +105,7 @@ test "a case that's cancelled at once changes no later answer" (
   world: World,
   pairs: [(Delivery, Delivery); 16],
 ) {
-  var model = Model(each(world, world.crowded()))
+  var model = Model(each(world, world.crowded(), world.under_ledges()))
   var night = night_of(model)
   for at, (wrong, right) in pairs {
     _ = night.told(Delivery { ..wrong, case: at }.line())
@@ -119,7 +119,7 @@ test "a night with cancelled cases matches the model" (
   world: World,
   steps: [(Delivery, Bool); 32],
 ) {
-  var model = Model(each(world, world.crowded()))
+  var model = Model(each(world, world.crowded(), world.under_ledges()))
   var night = night_of(model)
   for (drawn, is_cancel) in steps {
     delivery = Delivery { ..drawn, case: drawn.case % 8 }
@@ -132,7 +132,7 @@ test "a night with cancelled cases matches the model" (
 }
 
 test "a night with counts matches the model" (world: World, steps: [(Delivery, Tally); 24]) {
-  var model = Model(each(world, world.crowded()))
+  var model = Model(each(world, world.crowded(), world.under_ledges()))
   var night = night_of(model)
   for at, (drawn, tally) in steps {
     delivery = Delivery { ..drawn, case: at }
@@ -145,7 +145,7 @@ test "a night with both corrections matches the model" (
   world: World,
   pairs: [(Delivery, Step); 32],
 ) {
-  var model = Model(each(world, world.crowded()))
+  var model = Model(each(world, world.crowded(), world.under_ledges()))
   var night = night_of(model)
   steps = pairs.flat_map(((delivery, other)) => [Step.deliver(delivery).among(24), other.among(24)])
 
