@@ -159,6 +159,8 @@ fn place_anew(edit store: Store, case: Case) -> Case {
     if shelf.could_take(case.scan.sku, case.scan.units) { result.instruction.back_room_units == 0 }
   }
 
+  claim not (old store).has_ledge_for(case.scan.sku, result.instruction.back_room_units)
+
   Case { ..case, instruction: store.place(case.scan, case.arrival), was: case.instruction }
 }
 

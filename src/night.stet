@@ -138,6 +138,11 @@ fn Night.answer(edit self, scan: Scan) -> Answer {
     }
   }
 
+  // Nor does it get anything if a ledge could take all that's left.
+  claim if succeeds and not result.is_repeat {
+    not (old @store).has_ledge_for(scan.sku, result.case.instruction.back_room_units)
+  }
+
   // A new case's space stays claimed for the cases that follow.
   claim if succeeds and not result.is_repeat {
     every name, shelf in (old @store).shelves {

@@ -159,11 +159,20 @@ pub fn Store.shelf(self, name: Str) -> read Shelf {
   @shelves.get(name) else panic("a count's shelf exists")
 }
 
+spec fn Store.is_ledge(self, name: Str) -> Bool { @shelves.get(name)?.kind == Kind.overhead }
+
 // Returns a product's shelves in the order that a case is offered to them.
 fn Store.route(self, sku: Str) -> List<Text> {
   claim are_distinct(result)
   claim every name, shelf in @shelves {
     if shelf.slots.has(sku) { result.has(name) }
+  }
+
+  // The ledges come last.
+  claim every later in 0..result.size {
+    every earlier in 0..later {
+      if @is_ledge(result[earlier]) { @is_ledge(result[later]) }
+    }
   }
 
   names = @shelves_by_sku.get(sku) else return []
@@ -179,6 +188,7 @@ fn is_worth_splitting(part: Units, case_units: Quantity, units_there: Units) -> 
 fn share_for(shelf: Shelf, scan: Scan, left: Size) -> Size {
   claim result <= left
   claim result == 0 or shelf.could_take(scan.sku, result)
+  claim if shelf.kind == :overhead { result == 0 or result == left }
   claim if left > 0 and shelf.could_take(scan.sku, left) { result == left }
 
   room = shelf.room_for(scan.sku)
@@ -315,6 +325,12 @@ pub spec fn Store.has_room_for_all(self) -> Bool {
   }
 }
 
+// Whether any ledge could take this many units of the product, all together.
+pub spec fn Store.has_ledge_for(self, sku: Str, units: Int) -> Bool {
+  units > 0
+    and any _, shelf in @shelves { shelf.kind == :overhead and shelf.could_take(sku, units) }
+}
+
 // Decides where a case goes, and claims that space.
 pub fn Store.place(edit self, scan: Scan, arrival: Arrival) -> Instruction {
   proved require not @knows(arrival)
@@ -343,6 +359,9 @@ pub fn Store.place(edit self, scan: Scan, arrival: Arrival) -> Instruction {
   claim every _, shelf in old @shelves {
     if shelf.could_take(scan.sku, scan.units) { result.back_room_units == 0 }
   }
+
+  // Nor does it get anything if a ledge could take all that's left.
+  claim not (old self).has_ledge_for(scan.sku, result.back_room_units)
 
   // The case is warned about exactly when it expires before stock that's already out.
   claim match scan.expires {
@@ -422,6 +441,8 @@ fn Store.share_out(edit self, scan: Scan, arrival: Arrival) -> (List<Stop>, Size
     if shelf.could_take(scan.sku, scan.units) { result.1 == 0 }
   }
 
+  claim not (old self).has_ledge_for(scan.sku, result.1)
+
   var stops = List<Stop>(), left: Size = scan.units
   route = @route(scan.sku)
   for at, name in route {
@@ -440,6 +461,10 @@ fn Store.share_out(edit self, scan: Scan, arrival: Arrival) -> (List<Stop>, Size
 
     invariant left == 0 or every key, before in old @shelves {
       if before.could_take(scan.sku, scan.units) { route[at..].has(key) }
+    }
+
+    invariant left == 0 or every key, before in old @shelves {
+      if before.kind == :overhead and before.could_take(scan.sku, left) { route[at..].has(key) }
     }
 
     edit shelf = @shelves.get(name) else panic("a count's shelf exists")
