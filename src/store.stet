@@ -27,6 +27,12 @@ pub type Store {
     are_distinct(names)
       and every name in names { @shelves.get(name) is some(shelf) and shelf.slots.has(sku) }
   }
+  // Only a home shelf or a display has a ledge above it, and that's a listed ledge.
+  claim every name, ledge in @ledges {
+    @shelves.has(name) and not @is_ledge(name) and @is_ledge(ledge)
+  }
+
+spec fn Store.is_ledge(self, name: Str) -> Bool { @shelves.get(name)?.kind == Kind.overhead }
 
 spec fn are_distinct(names: [Text]) -> Bool {
   every later in 0..names.size {
@@ -93,6 +99,11 @@ pub fn Store.add_shelf(edit self, name: Str, kind: Kind, inside: Dimensions) {
 
 // Names the ledge above a home shelf or a display.
 pub fn Store.name_ledge(edit self, name: Str, ledge: Str) {
+  claim succeeds == (@is_ledge(ledge) and not @is_ledge(name))
+  claim if fails { identical(self, old self) } else { @ledges.get(name) == ledge }
+  claim every key: Text { key == name or @ledges.get(key) == (old @ledges).get(key) }
+  claim identical(self, Store { ..old self, ledges: @ledges })
+
   if @shelf(name).kind == :overhead {
     fail Mistake { message: "shelf {name} is a ledge, so it can't have a ledge of its own" }
   }
@@ -123,7 +134,7 @@ pub fn Store.add_count(edit self, count: Count) {
   }
 
   claim @has_same_shelves_except(old self, count.shelf) and identical(@products, old @products)
-  claim identical(@dates_out, old @dates_out)
+  claim identical(@dates_out, old @dates_out) and identical(@ledges, old @ledges)
 
   product = @products.get(count.sku) else fail Mistake { message: "there's no product {count.sku}" }
   edit shelf = @shelves.get(count.shelf)
@@ -135,31 +146,90 @@ pub fn Store.add_count(edit self, count: Count) {
   @shelves_by_sku.get_or_insert(count.sku, []).push(count.shelf)
 }
 
-// Gives each product an empty slot on the ledges that are named above it. This comes after the last
-// count, so that a product's own rows are used instead, and are tried first.
-pub fn Store.open_ledges(edit self) {
-  if @ledges.is_empty() { return }
+// Whether this ledge is named above one of the product's shelves, and is large enough for it.
+pub spec fn Store.offers_ledge(self, ledge: Str, sku: Str) -> Bool {
+  @products.get(sku) is some(product)
+    and @shelves.get(ledge) is some(above)
+    and is_within(product.unit, above.inside)
+    and any name, named in @ledges { named == ledge and @has_slot(name, sku) }
+}
 
-  for sku in @shelves_by_sku.keys() {
-    for name in @route(sku) {
-      if @ledges.get(name) is some(ledge) { @open_ledge(ledge, sku) }
+pub spec fn Store.has_slot(self, name: Str, sku: Str) -> Bool {
+  @shelves.get(name) is some(shelf) and shelf.slots.has(sku)
+}
+
+// Whether this is `before`, apart from new slots on the ledges that it offers. Each of those has no
+// units, no facings and no date.
+spec fn Store.has_only_opened_ledges(self, before: Store) -> Bool {
+  identical(self, Store { ..before, shelves: @shelves, shelves_by_sku: @shelves_by_sku })
+    and (every name, _ in @shelves { before.shelves.has(name) })
+    and every name, was in before.shelves {
+      @shelves.get(name) is some(shelf)
+        and shelf.kind == was.kind
+        and shelf.inside == was.inside
+        and identical(shelf.promises, was.promises)
+        and every sku: Text {
+          shelf.slots.get(sku) == was.slots.get(sku)
+            or (not was.slots.has(sku)
+              and before.offers_ledge(name, sku)
+              and shelf.slots.get(sku) is some(slot)
+              and slot.counted == 0
+              and slot.facings is none
+              and slot.expires is none)
+        }
     }
+}
+
+// Whether each product has a slot on every ledge that's offered to it.
+pub spec fn Store.has_open_ledges(self) -> Bool {
+  every ledge: Text, sku: Text {
+    if @offers_ledge(ledge, sku) { @has_slot(ledge, sku) }
   }
 }
 
-fn Store.open_ledge(edit self, ledge: Str, sku: Str) {
-  product = @products.get(sku) else panic("a count's product exists")
-  above = @shelf(ledge)
-  if above.slots.has(sku) or not above.is_large_enough(product) { return }
+// Gives each product an empty slot on the ledges that are named above it. This comes after the last
+// count, so that a product's own rows are used instead, and are tried first.
+pub fn Store.open_ledges(edit self) {
+  claim @has_open_ledges() and @has_only_opened_ledges(old self)
 
-  @add_count(Count { shelf: ledge, sku, units: 0 }) catch _ { panic("nothing contradicts it") }
+  if @ledges.is_empty() { return }
+
+  skus = @shelves_by_sku.keys()
+  for at, sku in skus {
+    invariant @has_only_opened_ledges(old self)
+    invariant every ledge: Text, done: Text {
+      if (old self).offers_ledge(ledge, done) { @has_slot(ledge, done) or skus[at..].has(done) }
+    }
+
+    @open_ledges_for(sku)
+  }
+}
+
+fn Store.open_ledges_for(edit self, sku: Str) {
+  claim @has_only_opened_ledges(old self)
+  claim every ledge: Text {
+    if (old self).offers_ledge(ledge, sku) { @has_slot(ledge, sku) }
+  }
+
+  route = @route(sku)
+  for at, name in route {
+    invariant @has_only_opened_ledges(old self)
+    invariant every below, ledge in @ledges {
+      if route[..at].has(below) and (old self).offers_ledge(ledge, sku) { @has_slot(ledge, sku) }
+    }
+
+    ledge = @ledges.get(name) else continue
+    product = @products.get(sku) else panic("a count's product exists")
+    above = @shelf(ledge)
+    if above.slots.has(sku) or not above.is_large_enough(product) { continue }
+
+    @add_count(Count { shelf: ledge, sku, units: 0 }) catch _ { panic("nothing contradicts it") }
+  }
 }
 
 pub fn Store.shelf(self, name: Str) -> read Shelf {
   @shelves.get(name) else panic("a count's shelf exists")
 }
-
-spec fn Store.is_ledge(self, name: Str) -> Bool { @shelves.get(name)?.kind == Kind.overhead }
 
 // Returns a product's shelves in the order that a case is offered to them.
 fn Store.route(self, sku: Str) -> List<Text> {
@@ -167,6 +237,8 @@ fn Store.route(self, sku: Str) -> List<Text> {
   claim every name, shelf in @shelves {
     if shelf.slots.has(sku) { result.has(name) }
   }
+
+  claim every name in result { @has_slot(name, sku) }
 
   // The ledges come last.
   claim every later in 0..result.size {

@@ -66,7 +66,7 @@ fn each_row<T: Csv + Owned>(file: Str, text: Str, add: fn(T) fails Mistake) {
 }
 
 pub fn StoreFiles.parse(self) -> Store {
-  claim if succeeds { result.has_no_cases() }
+  claim if succeeds { result.has_no_cases() and result.has_open_ledges() }
 
   var store = Store()
   each_row<ProductRow>("products.csv", @products, row => {
