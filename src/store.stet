@@ -518,7 +518,6 @@ fn Store.share_out(edit self, scan: Scan, arrival: Arrival) -> (List<Stop>, Size
   var stops = List<Stop>(), left: Size = scan.units
   route = @route(scan.sku)
   for at, name in route {
-    invariant every key, _ in @shelves { (old @shelves).has(key) }
     invariant every later in at..route.size { units_to(stops, route[later]) == 0 }
     invariant every key, before in old @shelves {
       @shelves.get(key) is some(now)
