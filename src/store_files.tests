@@ -122,3 +122,44 @@ test "a column that's only like `ledge`, or is in another file, is still ignored
   counts = "shelf,sku,units,facings,expires,ledge\nS,P,2,4,,X\n"
   expect problem(StoreFiles { ..files, shelves, counts }) == "none"
 }
+
+table NotePiece | text: Str {
+  word          | "x"
+  quote         | "\""
+  quoted_word   | "\"x\""
+  comma         | ","
+}
+
+// The heading of a column of notes, and then its cell in each of three rows.
+fn with_notes(notes: [Text], line_end: Str) -> StoreFiles {
+  starts = ["shelf,sku,units,facings,expires", "S,P,1,,", "T,P,1,,", "U,P,1,,"]
+  StoreFiles {
+    ..files,
+    shelves: files.shelves + "T,home,500,200,600\nU,home,500,200,600\n",
+    counts: List.filled_by(4, at => "{starts[at]},{notes[at]}{line_end}").join(""),
+  }
+}
+
+test "whatever its notes hold, every row is counted or the file is refused" (
+  pieces: [[NotePiece?; 2]; 4],
+) {
+  notes = pieces[..].map(note => note[..].map(piece => piece?.text else "").join(""))
+  store = with_notes(notes, each("\n", "\r\n", "\r")).parse() catch e {
+    expect e.file == "counts.csv"
+    return
+  }
+
+  for _, shelf in store.shelves { expect shelf.slots.has("P") }
+}
+
+test "a line break in any cell of the counts is refused, with its row's first line" {
+  row = each(0..4)
+  var notes: List<Text> = ["note", "\"a, b\"", "\"\"\"\"", ""]
+
+  // A stray quote may be followed by a row that has a quoted note, or by no other quote.
+  notes[row] = "\"a{each("\n", "\r\n", "\r")}{each("b\"", "\n\"", "\"b\"", "")}"
+  spaced = with_notes(notes, each("\n\n", "\r\n\r\n"))
+  reason = problem(StoreFiles { ..spaced, counts: "\u{feff}\n{spaced.counts}" })
+  expect reason.starts_with("counts.csv: ") and reason.contains("line break")
+  expect reason.ends_with(", on line {2 + 2 * row}")
+}
