@@ -18,6 +18,7 @@ A case stands until it's cancelled.
 8. Cancelling the new case that I've just scanned leaves the night as if I had never scanned it.
 9. When a case is placed or moved, nothing goes to the back room if the ledge above one of its
    shelves or displays can take all that's left of it. By rule 3, no ledge can take chilled goods.
+10. No row of the counts is ever silently read as part of another.
 
 With a journal, these hold across restarts and between scanners too.
 
@@ -72,6 +73,8 @@ With a journal, these hold across restarts and between scanners too.
 - If a standing case's code comes again with other contents, that scan is refused.
 - A row for a product that's too wide, tall or deep for its shelf stops the run, as does any other
   mistake in the store's files.
+- A line break in a cell of counts.csv is an LF or a CR. It's reported before any other mistake in
+  that file.
 - If a shelf's `ledge` isn't a listed ledge, or a ledge has a `ledge` of its own, the run stops with
   that shelf's name, even if it has no rows in counts.csv.
 - Since the `ledge` column may be left out, one with a misspelled heading is ignored like any other.

@@ -65,6 +65,25 @@ fn each_row<T: Csv + Owned>(file: Str, text: Str, add: fn(T) fails Mistake) {
   }
 }
 
+// Two stray quotes, such as ditto marks, make one cell of all that's between them, and nobody can
+// tell that from a note of several lines. Each line is read by itself, so that the row's first line
+// is the one that's reported, whatever follows it.
+fn refuse_line_breaks(file: Str, text: Str) {
+  for index, line in text.lines() {
+    (before_break, _) = line.cut('\r')
+    if leaves_a_quote_open(before_break) {
+      problem = "a quote isn't closed before a line break, which no cell of this file may have"
+      fail Invalid { file, reason: "{problem}, on line {index + 1}" }
+    }
+  }
+}
+
+fn leaves_a_quote_open(line: Str) -> Bool {
+  if not line.has('"') { return false }
+  _ = csv.rows(line, ',') catch e { return e.kind == :unclosed_quote }
+  false
+}
+
 pub fn StoreFiles.parse(self) -> Store {
   claim if succeeds { result.has_no_cases() and result.has_open_ledges() }
 
@@ -92,6 +111,7 @@ pub fn StoreFiles.parse(self) -> Store {
     if row.ledge is some(ledge) { store.name_ledge(row.shelf, ledge) }
   })
 
+  refuse_line_breaks("counts.csv", @counts)
   each_row<CountRow>("counts.csv", @counts, row => {
     invariant store.has_no_cases()
 
