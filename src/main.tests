@@ -2,7 +2,7 @@
 import file_details
 import server/scenarios {
   CommandResult, HostProcess, becomes_true, check_concurrent, read_file, run_command, start_command,
-  write_file, power_loss, main_host,
+  write_file, power_loss, main_host, remove_file, wait,
 }
 import ./model { Delivery, Model, Step, World }
 
@@ -272,6 +272,21 @@ test "a correction and another line at once act as if one came after the other" 
   with_store(() => {
     _ = run_command(journaled, input: "C1 BEANS 24")
     check_concurrent(journaled, journaled, first_input: first, second_input: second)
+  })
+}
+
+const journal_is_gone: Str = "shelf-or-back-room: the --journal file is missing or empty, so cases may have been lost, and you have to count again before beginning a new journal\n"
+
+test "a scanner that has seen no case stops if its journal goes" with scenarios {
+  with_store(() => {
+    process = start_command(journaled)
+    wait(1s)
+    _ = run_command(journaled, input: "C1 BEANS 24")
+    if each(true, false) { remove_file("night") } else { write_file("night", "") }
+    process.type_text("C3 BEANS 24\n")
+    process.close_input()
+    expect process.wait_for_exit(1s) == 2
+    expect process.stdout() == "" and process.stderr() == journal_is_gone
   })
 }
 
