@@ -95,10 +95,16 @@ pub fn Journal.reply(edit self, edit night: Night, request: Request) -> Reply {
     after io.File.read_exact(_, _, _) returned _ { io.Appender.sync returned _ }
   }
 
+  // The night is never begun again: a journal that was missing or empty gives no reply.
+  claim if succeeds {
+    every io.open_appender(_, _, _, _) returned turn { turn.size > 0 }
+  }
+
+  claim io.save never called and io.save_new never called
+
   // Nothing else is recorded, so a repeat or a refused line leaves no trace.
   claim before io.Appender.add(_, added) {
-    added == (old @header).bytes
-      or added == "\n".bytes
+    added == "\n".bytes
       or (last Night.reply returned given
         and not given.is_repeat()
         and last record(change) returned text

@@ -1,5 +1,6 @@
 // These tests run the real main on a simulated machine.
 import file_details
+import sim
 import server/scenarios {
   CommandResult, HostProcess, becomes_true, check_concurrent, read_file, run_command, start_command,
   write_file, power_loss, main_host, remove_file, wait,
@@ -275,7 +276,7 @@ test "a correction and another line at once act as if one came after the other" 
   })
 }
 
-const journal_is_gone: Str = "shelf-or-back-room: the --journal file is missing or empty, so cases may have been lost, and you have to count again before beginning a new journal\n"
+const journal_is_gone: Str = "shelf-or-back-room: the --journal file was removed, emptied or changed during this run, so cases may have been lost, and you have to count again before beginning a new journal\n"
 
 test "a scanner that has seen no case stops if its journal goes" with scenarios {
   with_store(() => {
@@ -287,6 +288,75 @@ test "a scanner that has seen no case stops if its journal goes" with scenarios 
     process.close_input()
     expect process.wait_for_exit(1s) == 2
     expect process.stdout() == "" and process.stderr() == journal_is_gone
+  })
+}
+
+// After the last two, the scanner can't even make a file of that name.
+type Loss = removed | emptied | folder_removed | removed_by_owner
+
+const journaled_in_folder = "store --journal journals/night"
+
+// Runs a scanner whose journal is in a folder of its own.
+fn with_running_scanner(scene: fn(HostProcess)) {
+  with_store(() => {
+    write_file("journals/night", "")
+    process = start_command(journaled_in_folder)
+    wait(1s)
+    scene(process)
+  })
+}
+
+fn lose_journal(loss: Loss) {
+  match loss {
+    :removed => remove_file("journals/night")
+    :emptied => write_file("journals/night", "")
+    :folder_removed => {
+      remove_file("journals/night")
+      main_host().edit_disk(disk => { _ = disk.folders.swap_remove("journals") })
+    }
+    :removed_by_owner => {
+      remove_file("journals/night")
+      main_host().edit_disk(disk => {
+        with Fs, Disk, FileInfo, FileControl = edit disk { file_details.chmod("journals", 0o555) }
+      })
+    }
+  }
+}
+
+fn expect_stop_for_loss(process: HostProcess, line: Str) {
+  shown = process.stdout()
+  if process.exit_code() is none { process.type_text("{line}\n") }
+  expect process.wait_for_exit(1s) == 2
+  expect process.stdout() == shown and process.stderr().ends_with(journal_is_gone)
+  expect not (read_file("journals/night") else "").contains("shelf-or-back-room journal")
+}
+
+test "no line is answered once the journal has gone, whatever the scanner has seen" with scenarios {
+  with_running_scanner(process => {
+    process.type_text(each("", "cancel C9\n", "C1 BEANS 24\n"))
+    wait(1s)
+    if each(false, true) { _ = run_command(journaled_in_folder, input: "C2 BEANS 24") }
+    lose_journal(each(Loss.all))
+    expect_stop_for_loss(process, each("C1 BEANS 24", "cancel C1", "count A1 BEANS 0"))
+  })
+}
+
+test "a journal that goes in the middle of a turn is reported as gone" with scenarios {
+  (loss, operation) = (each(Loss.all), each(1..=30))
+  with_running_scanner(process => {
+    (_, lost) = sim.pause_at_file_operation(
+      operation,
+      1s,
+      () => {
+        process.type_text("C1 BEANS 24\n")
+        wait(2s)
+      },
+      _ => lose_journal(loss),
+    )
+
+    if operation == 30 { expect lost is none }  // So no operation was left out.
+    if lost is none { lose_journal(loss) }
+    expect_stop_for_loss(process, "C2 BEANS 24")
   })
 }
 
