@@ -19,6 +19,7 @@ A case stands until it's cancelled.
 9. When a case is placed or moved, nothing goes to the back room if the ledge above one of its
    shelves or displays can take all that's left of it. By rule 3, no ledge can take chilled goods.
 10. No row of the counts is ever silently read as part of another.
+11. A running scanner never begins the night again by itself.
 
 With a journal, these hold across restarts and between scanners too.
 
@@ -93,7 +94,12 @@ With a journal, these hold across restarts and between scanners too.
   scanner makes the journal safe again.
 - A restart needn't notice that the journal was cut short, emptied or restored from an older copy,
   that whole lines were deleted, or that up to 512 bytes at its end were wiped. It goes by what's
-  left, so space can be given away again. Only a scanner that was already running is sure to notice.
+  left, so space can be given away again.
+- A running scanner is sure to notice only that the journal is missing or empty, or lacks a record
+  that this scanner has seen. It can't tell if an older copy is put back that has all of those, or
+  if it has seen none and another run has begun a new journal there. It then gives space away again.
+- A scanner looks at the journal for each scan or correction that it can read, and not between them.
+  One that finds it missing may leave an empty file in its place.
 - Each run begins by replacing the journal with a copy, in case the disk failed to save an earlier
   run's last record. It doesn't if the file has a second hard link, or may not be replaced.
 - A journal is refused if the store's files have changed since it was begun, or if any of its

@@ -41,7 +41,9 @@ pub fn Journal.open(take path: Path, take header: Text, edit night: Night) -> Jo
   }
 
   var journal = Journal { path, header }
-  turn = journal.take_turn(edit night)
+  var turn = io.open_appender(journal.path)
+  if turn.size == 0 { turn.add(journal.header) }
+  journal.catch_up(edit turn, edit night)
   journal.save_anew(turn)
   journal
 }
@@ -112,7 +114,26 @@ pub fn Journal.reply(edit self, edit night: Night, request: Request) -> Reply {
         and added == text.bytes)
   }
 
-  var turn = @take_turn(edit night)
+  // A journal that goes during the turn, or along with its folder, makes one of the calls fail.
+  @reply_in_turn(edit night, request) catch io.Error(error) {
+    if error.reason is :changed or @has_gone() { fail Unusable.lost_cases }
+    fail error
+  }
+}
+
+fn Journal.has_gone(self) -> Bool {
+  found = io.stat(@path) catch _ { return false }  // The caller has a better error to report.
+  found is not some(file) or file.size == 0
+}
+
+fn Journal.reply_in_turn(edit self, edit night: Night, request: Request) -> Reply {
+  proved require @is_for(night)
+
+  // Opening a journal that's missing makes an empty one.
+  var turn = io.open_appender(@path, @bookmark.take())
+  if turn.size == 0 { fail Unusable.lost_cases }
+
+  @catch_up(edit turn, edit night)
   reply = night.reply(request) catch refusal {
     @bookmark = turn.into_bookmark()  // Without one, the next turn would replay the whole file.
     fail refusal
@@ -129,7 +150,7 @@ pub fn Journal.reply(edit self, edit night: Night, request: Request) -> Reply {
   reply
 }
 
-fn Journal.take_turn(edit self, edit night: Night) -> io.Appender {
+fn Journal.catch_up(edit self, edit turn: io.Appender, edit night: Night) {
   proved require @is_for(night)
 
   // Only what follows the finished records is ever cut off, and only once it has been checked.
@@ -139,16 +160,14 @@ fn Journal.take_turn(edit self, edit night: Night) -> io.Appender {
 
   claim before io.Appender.cut_to(_, _) { check_unfinished returned _ }
 
-  var turn = io.open_appender(@path, @bookmark.take())
   match turn.change {
-    :same => return turn
+    :same => return
     :grown(from) => @replay_new(edit turn, from, edit night)
     :other => @replay_all(edit turn, edit night)
   }
 
   // The run that added those records may have been killed before it could sync them.
   turn.sync()
-  turn
 }
 
 fn Journal.replay_new(edit self, edit turn: io.Appender, from: Size, edit night: Night) {
@@ -163,11 +182,6 @@ fn Journal.replay_new(edit self, edit turn: io.Appender, from: Size, edit night:
 
 fn Journal.replay_all(edit self, edit turn: io.Appender, edit night: Night) {
   proved require @is_for(night)
-
-  if turn.size == 0 {
-    if not @known.is_empty() { fail Unusable.lost_cases }
-    turn.add(@header)
-  }
 
   contents = read_from(turn, 0)
   records = finished(after_header(contents, @header), @header.size)

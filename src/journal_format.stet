@@ -13,7 +13,7 @@ pub table Unusable | message: Str {
   other_store      | "was begun with other store files, so tonight needs a new one"
   damaged          | "is damaged"
   disagrees        | "has an instruction that this program wouldn't give"
-  lost_cases       | "has lost cases during this run"
+  lost_cases       | "was removed, emptied or changed during this run, so cases may have been lost, and you have to count again before beginning a new journal"
 }
 
 const title = "shelf-or-back-room journal 1 "

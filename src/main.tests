@@ -370,8 +370,7 @@ test "a run stops if its journal loses a correction" with scenarios {
     write_file("night", before)
     process.type_text("C2 BEANS 24\n")
     expect process.wait_for_exit(1s) == 2
-    expect process.stderr()
-      == "shelf-or-back-room: the --journal file has lost cases during this run\n"
+    expect process.stderr() == journal_is_gone
   })
 }
 
@@ -485,8 +484,7 @@ test "a run stops if its journal loses cases" with scenarios {
     write_file("night", each("", header[..]))
     process.type_text("C2 BEANS 24\n")
     expect process.wait_for_exit(1s) == 2
-    expect process.stderr()
-      == "shelf-or-back-room: the --journal file has lost cases during this run\n"
+    expect process.stderr() == journal_is_gone
   })
 }
 
