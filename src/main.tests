@@ -475,6 +475,35 @@ test "a file that isn't tonight's journal is refused and left alone" with scenar
   })
 }
 
+const store_was_edited: Str = "shelf-or-back-room: the --journal file was begun with other store files. To carry on tonight, undo the edit to them, and use `count` to correct a count. A new journal forgets every case, so it's for a new night or after counting again\n"
+
+const three_cases: Str = """
+  shelf-or-back-room journal 1 9aa09b58ec8c1218222cff2a34bcb38e9a03dc83d593833a5eaf1df165c555cb
+  6304e47d\tC1 BEANS 24\t24 to shelf A1
+  622b0b93\tC2 BEANS 24\t6 to shelf A1, 18 to ledge TOP1
+  134d0fb8\tC3 COLA 8\t2 to shelf A1, 6 to display END1
+
+  """
+
+test "after an edit to the store's files, the night goes on once it's undone" with scenarios {
+  (path, text) = each(
+    ("store/counts.csv", counts),
+    ("store/shelves.csv", shelves),
+    ("store/products.csv", products),
+  )
+  with_store(() => {
+    write_file("night", three_cases)
+    write_file(path, "{text}\n")
+    expect run_command(journaled, input: "C4 BEANS 24\n")
+      == CommandResult { exit_code: 2, stderr: store_was_edited }
+    expect journal_text() == three_cases
+
+    write_file(path, text)
+    expect run_command(journaled, input: "C4 BEANS 24\n")
+      == CommandResult { stdout: "C4 BEANS 24 -> 24 to ledge TOP1\n" }
+  })
+}
+
 test "a run stops if its journal loses cases" with scenarios {
   with_store(() => {
     _ = run_command(journaled)
@@ -755,13 +784,6 @@ test "a correction that's refused changes nothing" with scenarios {
 }
 
 test "a journal from before takes corrections, and a restart goes by them" with scenarios {
-  before = """
-    shelf-or-back-room journal 1 9aa09b58ec8c1218222cff2a34bcb38e9a03dc83d593833a5eaf1df165c555cb
-    6304e47d\tC1 BEANS 24\t24 to shelf A1
-    622b0b93\tC2 BEANS 24\t6 to shelf A1, 18 to ledge TOP1
-    134d0fb8\tC3 COLA 8\t2 to shelf A1, 6 to display END1
-
-    """
   first = """
     C3 COLA 8 -> cancelled | was 2 to shelf A1, 6 to display END1
     count A1 BEANS 30 -> was 18
@@ -787,7 +809,7 @@ test "a journal from before takes corrections, and a restart goes by them" with 
 
     """
   with_store(() => {
-    write_file("night", before)
+    write_file("night", three_cases)
     expect run_command(journaled, input: "cancel C3\ncount A1 BEANS 30")
       == CommandResult { stdout: first }
     expect run_command(journaled, input: input) == CommandResult { stdout: second }
