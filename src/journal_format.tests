@@ -145,3 +145,11 @@ test "a header is for one set of store files" {
   )
   expect after_header(header(other), header(files)) fails :other_store
 }
+
+// A new journal with the old counts would give tonight's space away again.
+test "no message suggests a new journal without counting again" {
+  message = each(Unusable.all).message
+  if message.contains("new") {
+    expect message.contains("count again") or message.contains("counting again")
+  }
+}
