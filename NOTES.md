@@ -95,9 +95,10 @@ With a journal, these hold across restarts and between scanners too.
 - A restart needn't notice that the journal was cut short, emptied or restored from an older copy,
   that whole lines were deleted, or that up to 512 bytes at its end were wiped. It goes by what's
   left, so space can be given away again.
-- A running scanner is sure to notice only that the journal is missing or empty, or lacks a record
-  that this scanner has seen. It can't tell if an older copy is put back that has all of those, or
-  if it has seen none and another run has begun a new journal there. It then gives space away again.
+- A running scanner is sure to notice a loss only if the journal is missing, empty or for other
+  store files, or lacks a record that this scanner has seen. It can't tell if an older copy is put
+  back that has all of those, or if it has seen none and another run has begun a new journal there.
+  It then gives space away again.
 - A scanner looks at the journal for each scan or correction that it can read, and not between them.
   One that finds it missing may leave an empty file in its place.
 - Each run begins by replacing the journal with a copy, in case the disk failed to save an earlier

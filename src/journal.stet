@@ -133,7 +133,9 @@ fn Journal.reply_in_turn(edit self, edit night: Night, request: Request) -> Repl
   var turn = io.open_appender(@path, @bookmark.take())
   if turn.size == 0 { fail Unusable.lost_cases }
 
-  @catch_up(edit turn, edit night)
+  // It was for these store files when the run began, so undoing an edit wouldn't bring it back.
+  @catch_up(edit turn, edit night) catch Unusable.other_store { fail Unusable.lost_cases }
+
   reply = night.reply(request) catch refusal {
     @bookmark = turn.into_bookmark()  // Without one, the next turn would replay the whole file.
     fail refusal

@@ -10,7 +10,7 @@ import ./store_files { StoreFiles }
 
 pub table Unusable | message: Str {
   not_a_journal    | "isn't a journal"
-  other_store      | "was begun with other store files, so tonight needs a new one"
+  other_store      | "was begun with other store files. To carry on tonight, undo the edit to them, and use `count` to correct a count. A new journal forgets every case, so it's for a new night or after counting again"
   damaged          | "is damaged"
   disagrees        | "has an instruction that this program wouldn't give"
   lost_cases       | "was removed, emptied or changed during this run, so cases may have been lost, and you have to count again before beginning a new journal"

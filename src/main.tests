@@ -466,11 +466,8 @@ test "a file that isn't tonight's journal is refused and left alone" with scenar
     _ = run_command(journaled, input: scans)
     before = read_file("night")
     write_file("store/counts.csv", counts.replace("BEANS,18", "BEANS,17"))
-    expect run_command(journaled, input: scans) == CommandResult {
-      exit_code: 2,
-      stderr: "shelf-or-back-room: the --journal file was begun with other store files, so tonight needs a new one\n",
-    }
-
+    expect run_command(journaled, input: scans)
+      == CommandResult { exit_code: 2, stderr: store_was_edited }
     expect read_file("night") == before
   })
 }
@@ -501,6 +498,17 @@ test "after an edit to the store's files, the night goes on once it's undone" wi
     write_file(path, text)
     expect run_command(journaled, input: "C4 BEANS 24\n")
       == CommandResult { stdout: "C4 BEANS 24 -> 24 to ledge TOP1\n" }
+  })
+}
+
+test "a scanner isn't told to undo an edit once a new journal has replaced its own" with scenarios {
+  with_running_scanner(process => {
+    write_file("store/counts.csv", "{counts}\n")
+    lose_journal(:removed)
+    expect run_command(journaled_in_folder) == CommandResult {}
+    process.type_text("C1 BEANS 24\n")
+    expect process.wait_for_exit(1s) == 2
+    expect process.stdout() == "" and process.stderr() == journal_is_gone
   })
 }
 
