@@ -1004,6 +1004,16 @@ test "a shelf that names a display as its ledge stops the run" with scenarios {
   })
 }
 
+test "a heading of Ledge stops the run" with scenarios {
+  with_ledges(under_a_ledge, "A1,BEANS,18,4,\n", () => {
+    write_file("store/shelves.csv", "shelf,kind,width_mm,height_mm,depth_mm,Ledge\n{under_a_ledge}")
+    expect run_command("store", input: "C1 BEANS 48\n") == CommandResult {
+      exit_code: 2,
+      stderr: "shelf-or-back-room: shelves.csv: the heading \"Ledge\" has to be written as \"ledge\", on line 1\n",
+    }
+  })
+}
+
 test "a restart goes by the counts and the cases on a named ledge" with scenarios {
   first = """
     C1 BEANS 24 -> 24 to shelf A1
