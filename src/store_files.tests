@@ -116,10 +116,37 @@ test "a ledge with a ledge of its own is refused by name" {
     == "shelves.csv: shelf M is a ledge, so it can't have a ledge of its own, on line 4"
 }
 
+test "no column of any file is quietly turned off by a capital in its heading" {
+  columns = [
+    csv.column_names<ProductRow>(),
+    csv.column_names<ShelfRow>(),
+    csv.column_names<CountRow>(),
+  ]
+  headings = columns[..].map(names => names.join(","))
+  for file, all in headings {
+    for at, byte in all.bytes {
+      var changed = copy headings
+      changed[file] = all[..at] + all[at..at + 1].upper_ascii() + all[at + 1..]
+      reason = problem(StoreFiles { products: changed[0], shelves: changed[1], counts: changed[2] })
+      expect (reason != "none") == byte.is_letter()
+    }
+  }
+}
+
+test "`ledge` with any capitals is refused by its heading, whatever is around it" {
+  capitals = each(1..32)
+  letters = List.filled_by(5, at => ["ledge", "LEDGE"][(capitals >> at) % 2][at..at + 1])
+  heading = "{each("", " ")}{letters.join("")}{each("", " \t")}"
+  headings = "shelf,kind,width_mm,height_mm,depth_mm,{each("note", "ledge")},{heading}"
+  shelves = "\n{headings}\n{each("", "S,home,500,200,600,,\n")}"
+  expect problem(StoreFiles { ..files, shelves })
+    == "shelves.csv: the heading \"{heading}\" has to be written as \"ledge\", on line 2"
+}
+
 test "a column that's only like `ledge`, or is in another file, is still ignored" {
-  heading = each("Ledge", "ledges", "edge", "ledge_mm")
+  heading = each("Ledges", "ledges", "edge", "ledge_mm", "Ledge note")
   shelves = "shelf,kind,width_mm,height_mm,depth_mm,{heading}\nS,home,500,200,600,X\n"
-  counts = "shelf,sku,units,facings,expires,ledge\nS,P,2,4,,X\n"
+  counts = "shelf,sku,units,facings,expires,ledge,Ledge\nS,P,2,4,,X,X\n"
   expect problem(StoreFiles { ..files, shelves, counts }) == "none"
 }
 
