@@ -78,7 +78,6 @@ With a journal, these hold across restarts and between scanners too.
   that file.
 - If a shelf's `ledge` isn't a listed ledge, or a ledge has a `ledge` of its own, the run stops with
   that shelf's name, even if it has no rows in counts.csv.
-- Since the `ledge` column may be left out, one with a misspelled heading is ignored like any other.
 - A store file needn't end with a newline. So one that's cut short can pass for whole, and a last
   count of 18 that's cut to 1 would overfill its shelf.
 - Codes are single words with no invisible characters, and their case matters. Blank lines are

@@ -43,6 +43,16 @@ fn each_row<T: Csv + Owned>(file: Str, text: Str, add: fn(T) fails Mistake) {
   {
     var rows = csv.named_reader(text, ',')
     if rows.names.is_empty() { fail Mistake { message: "the row of headings is missing" } }
+
+    // A column that may be left out wouldn't be missed if its heading had a capital.
+    for column in csv.column_names<T>().filter(column => optional_columns.has(column)) {
+      if rows.names.first_where(name => differs_only_in_capitals(name.trim(), column))
+          is some(heading) {
+        line = rows.line
+        fail Mistake { message: "the heading \"{heading}\" has to be written as \"{column}\"" }
+      }
+    }
+
     while rows.next() {
       line = rows.line
       add(rows.decode<T>(csv.RecordOptions { trim_cells: true, allow_missing: optional_columns }))
@@ -63,6 +73,10 @@ fn each_row<T: Csv + Owned>(file: Str, text: Str, add: fn(T) fails Mistake) {
 
     fail Invalid { file, reason }
   }
+}
+
+fn differs_only_in_capitals(heading: Str, column: Str) -> Bool {
+  heading != column and heading.equals_no_case_ascii(column)
 }
 
 // Two stray quotes, such as ditto marks, make one cell of all that's between them, and nobody can
