@@ -75,6 +75,20 @@ test "a case is a repeat in joined files that each begin with a byte-order mark"
   })
 }
 
+test "a blank line with a byte-order mark is skipped, and counts in line numbers" with scenarios {
+  stdout = "C1 BEANS 24 -> 24 to shelf A1\nC2 BEANS 6 -> 6 to shelf A1\n"
+  with_store(() => {
+    input = "C1 BEANS 24\n\u{feff}\n\u{feff} \t\r\n\u{feff}C2 BEANS 6\n\u{feff}"
+    expect run_command("store", input: input) == CommandResult { stdout }
+    expect run_command("store", input: "C1 BEANS 24\n\u{feff}\n\u{feff}C2 BEANS\nC2 BEANS 6\n")
+      == CommandResult {
+        exit_code: 1,
+        stdout,
+        stderr: "shelf-or-back-room: line 3: expected CASE SKU UNITS, and then an expiry date if there is one\n",
+      }
+  })
+}
+
 test "an overfull shelf is reported at the start" with scenarios {
   with_store(() => {
     write_file("store/counts.csv", counts.replace("A1,COLA,22", "A1,COLA,220"))
