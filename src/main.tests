@@ -89,6 +89,25 @@ test "a blank line with a byte-order mark is skipped, and counts in line numbers
   })
 }
 
+table SampleLine | text: Str {
+  empty          | ""
+  blank          | " \t\u{c}\r"
+  scan           | "C1 BEANS 24"
+  indented       | " C2 BEANS 24"
+  correction     | "cancel C1"
+  malformed      | "C3 BEANS"
+  invisible      | "\u{200b}"
+}
+
+test "a byte-order mark at the start of any line changes nothing" (lines: List<(Bool, SampleLine)>)
+    with scenarios {
+  plain = lines.map(((_, line)) => line.text).join("\n")
+  marked = lines.map(((has_mark, line)) => "{if has_mark { "\u{feff}" } else { "" }}{line.text}")
+  with_store(() => {
+    expect run_command("store", input: marked.join("\n")) == run_command("store", input: plain)
+  })
+}
+
 test "an overfull shelf is reported at the start" with scenarios {
   with_store(() => {
     write_file("store/counts.csv", counts.replace("A1,COLA,22", "A1,COLA,220"))
