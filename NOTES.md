@@ -81,7 +81,8 @@ With a journal, these hold across restarts and between scanners too.
 - A store file needn't end with a newline. So one that's cut short can pass for whole, and a last
   count of 18 that's cut to 1 would overfill its shelf.
 - Codes are single words with no invisible characters, and their case matters. Blank lines are
-  skipped, and so is a byte-order mark at the start of a line.
+  skipped, and so is a byte-order mark at the start of a line. A line with a mark and then only
+  blank space is a blank line. Blank lines count in line numbers.
 - A size is at most 1,000,000 mm and a quantity at most 1,000,000,000, so that nothing overflows.
 
 ### The journal

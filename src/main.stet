@@ -8,7 +8,7 @@ import ./journal { Journal }
 import ./journal_format { Unusable }
 import ./night { Conflict, Night, NoCase, Reply }
 import ./request { Request }
-import ./scan { Unreadable }
+import ./scan { Unreadable, is_blank }
 import ./shelf { Shelf }
 import ./store { NoRow }
 import ./store_files { Invalid, StoreFiles }
@@ -111,7 +111,7 @@ fn run(options: Options) -> Outcome {
   var outcome = Outcome.all_answered, line_number = 0
   io.each_stdin_line(line => {
     line_number += 1
-    if line.trim().is_empty() { return }
+    if is_blank(line) { return }
 
     if answer_line(line, line_number, edit night, edit journal) is some(answer) {
       if answer is :counted(report) {

@@ -15,11 +15,14 @@ pub table Unreadable | message: Str {
   bad_date           | "the expiry date must be a real date, written as 2027-03-01"
 }
 
-pub fn words_of(line: [u8]) -> List<Str> {
-  text = line.utf8() else fail Unreadable.not_utf8
+// Where files were joined, each may begin with a byte-order mark.
+fn without_mark(line: [u8]) -> [u8] { line.strip_prefix("\u{feff}") else line }
 
-  // Where files were joined, each may begin with a byte-order mark.
-  text.trim_prefix("\u{feff}").words().list()
+pub fn is_blank(line: [u8]) -> Bool { without_mark(line).trim().is_empty() }
+
+pub fn words_of(line: [u8]) -> List<Str> {
+  text = without_mark(line).utf8() else fail Unreadable.not_utf8
+  text.words().list()
 }
 
 pub fn Scan.parse(line: [u8]) -> Scan { Scan.of_words(words_of(line)) }
