@@ -1,7 +1,9 @@
 # Notes
 
 ## Open questions
-There are none.
+Should a night that an older version began be able to go on, if its counts have a line break in a
+cell or its shelves have a heading such as `Ledge`? For now it can't. Those files stop the run, and
+mending them is an edit, so their journal is refused. Count again and begin a new one.
 
 ## Rules that must always hold
 A case stands until it's cancelled.
