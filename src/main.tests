@@ -6,25 +6,54 @@ import server/scenarios {
   write_file, power_loss, main_host, remove_file, wait,
 }
 import ./model { Delivery, Model, Step, World }
+import ./store_files { StoreFiles }
 
 const products: Str = embed "../example/products.csv"
 const shelves: Str = embed "../example/shelves.csv"
 const counts: Str = embed "../example/counts.csv"
 const scans: Str = embed "../example/scans.txt"
 
-// Runs a test's commands on a machine that has the example in the folder `store`.
-fn with_store(scene: fn()) {
+const example = StoreFiles { products, shelves, counts }
+
+const journaled = "store --journal night"
+const repeat_mark: Str = " | already scanned"
+
+// A journal for the example, as the program wrote it before there were corrections.
+const three_cases: Str = """
+  shelf-or-back-room journal 1 9aa09b58ec8c1218222cff2a34bcb38e9a03dc83d593833a5eaf1df165c555cb
+  6304e47d\tC1 BEANS 24\t24 to shelf A1
+  622b0b93\tC2 BEANS 24\t6 to shelf A1, 18 to ledge TOP1
+  134d0fb8\tC3 COLA 8\t2 to shelf A1, 6 to display END1
+
+  """
+
+// Runs a test's commands on a machine that has these files in the folder `store`.
+fn with_store(store: StoreFiles, scene: fn()) {
   scenarios.run(
     main,
     autostart: false,
     files: [
-      ("store/products.csv", products),
-      ("store/shelves.csv", shelves),
-      ("store/counts.csv", counts),
+      ("store/products.csv", store.products),
+      ("store/shelves.csv", store.shelves),
+      ("store/counts.csv", store.counts),
     ],
     scene,
   )
 }
+
+// Expects the same of one run, with a journal and without.
+fn expect_night(store: StoreFiles, input: Str, expected: CommandResult) {
+  arguments = each("store", journaled)
+  with_store(store, () => { expect run_command(arguments, input: input) == expected })
+}
+
+// Types a scan, and waits for its answer.
+fn expect_answer(process: HostProcess, scan: Str, instruction: Str) {
+  process.type_text("{scan}\n")
+  expect becomes_true(1s, () => process.stdout().ends_with("{scan} -> {instruction}\n"))
+}
+
+fn journal_text() -> Text { read_file("night") else panic("a run begins its journal") }
 
 test "the example night" with scenarios {
   stdout = """
@@ -36,13 +65,13 @@ test "the example night" with scenarios {
     C101 BEANS 24 2028-09-01 -> 24 to shelf A1 | already scanned
 
     """
-  with_store(() => {
+  with_store(example, () => {
     expect run_command("store", input: scans) == CommandResult { stdout }
   })
 }
 
 test "each scan is answered before the next arrives" with scenarios {
-  with_store(() => {
+  with_store(example, () => {
     process = start_command("store")
     process.type_text("C1 BEANS 24\n")
     expect becomes_true(1s, () => process.stdout() == "C1 BEANS 24 -> 24 to shelf A1\n")
@@ -57,7 +86,7 @@ test "a bad scan is reported, and the night goes on" with scenarios {
     shelf-or-back-room: line 4: this case was already scanned as C1 BEANS 24
 
     """
-  with_store(() => {
+  with_store(example, () => {
     expect run_command("store", input: "C1 BEANS 24\r\n \nC2 BEANS six\nC1 BEANS 6\nC2 BEANS 6")
       == CommandResult {
         exit_code: 1,
@@ -68,7 +97,7 @@ test "a bad scan is reported, and the night goes on" with scenarios {
 }
 
 test "a case is a repeat in joined files that each begin with a byte-order mark" with scenarios {
-  with_store(() => {
+  with_store(example, () => {
     expect run_command("store", input: "\u{feff}C1 BEANS 12\r\n".repeat(2)) == CommandResult {
       stdout: "C1 BEANS 12 -> 12 to shelf A1\nC1 BEANS 12 -> 12 to shelf A1 | already scanned\n",
     }
@@ -77,7 +106,7 @@ test "a case is a repeat in joined files that each begin with a byte-order mark"
 
 test "a blank line with a byte-order mark is skipped, and counts in line numbers" with scenarios {
   stdout = "C1 BEANS 24 -> 24 to shelf A1\nC2 BEANS 6 -> 6 to shelf A1\n"
-  with_store(() => {
+  with_store(example, () => {
     input = "C1 BEANS 24\n\u{feff}\n\u{feff} \t\r\n\u{feff}C2 BEANS 6\n\u{feff}"
     expect run_command("store", input: input) == CommandResult { stdout }
     expect run_command("store", input: "C1 BEANS 24\n\u{feff}\n\u{feff}C2 BEANS\nC2 BEANS 6\n")
@@ -103,13 +132,13 @@ test "a byte-order mark at the start of any line changes nothing" (lines: List<(
     with scenarios {
   plain = lines.map(((_, line)) => line.text).join("\n")
   marked = lines.map(((has_mark, line)) => "{if has_mark { "\u{feff}" } else { "" }}{line.text}")
-  with_store(() => {
+  with_store(example, () => {
     expect run_command("store", input: marked.join("\n")) == run_command("store", input: plain)
   })
 }
 
 test "an overfull shelf is reported at the start" with scenarios {
-  with_store(() => {
+  with_store(example, () => {
     write_file("store/counts.csv", counts.replace("A1,COLA,22", "A1,COLA,220"))
     expect run_command("store", input: "C1 BEANS 6") == CommandResult {
       stdout: "C1 BEANS 6 -> 6 to ledge TOP1\n",
@@ -119,7 +148,7 @@ test "an overfull shelf is reported at the start" with scenarios {
 }
 
 test "a store that's missing or invalid stops the run before any scan" with scenarios {
-  with_store(() => {
+  with_store(example, () => {
     expect run_command("shop", input: scans) == CommandResult {
       exit_code: 2,
       stderr: "shelf-or-back-room: shop/products.csv: no such file or folder\n",
@@ -141,7 +170,7 @@ test "two ditto marks in the counts stop the run" with scenarios {
     A1,COLA,22,6,,"
 
     """
-  with_store(() => {
+  with_store(example, () => {
     write_file("store/counts.csv", rows)
     expect run_command("store", input: "C1 BEANS 120\n") == CommandResult {
       exit_code: 2,
@@ -164,7 +193,7 @@ test "products and shelves may have notes of two lines, and counts quoted ones" 
     `END1,COLA,4,,,""""`,
     `A1,COLA,22,6,,"6"" riser"`,
   ]
-  with_store(() => {
+  with_store(example, () => {
     write_file(
       "store/products.csv",
       products.replace("Baked beans 400 g", "\"Baked beans\n400 g\""),
@@ -177,7 +206,7 @@ test "products and shelves may have notes of two lines, and counts quoted ones" 
 }
 
 test "an instruction that can't be shown stops the run" with scenarios {
-  with_store(() => {
+  with_store(example, () => {
     process = start_command("store")
     process.close_output()
     process.type_text("C1 BEANS 24\n")
@@ -185,18 +214,8 @@ test "an instruction that can't be shown stops the run" with scenarios {
   })
 }
 
-const journaled = "store --journal night"
-
-fn journal_text() -> Text { read_file("night") else panic("a run begins its journal") }
-
-// Types a scan, and waits for its answer.
-fn expect_answer(process: HostProcess, scan: Str, instruction: Str) {
-  process.type_text("{scan}\n")
-  expect becomes_true(1s, () => process.stdout().ends_with("{scan} -> {instruction}\n"))
-}
-
 test "a journal remembers cases and their space after a restart" with scenarios {
-  with_store(() => {
+  with_store(example, () => {
     if each(false, true) { write_file("night", "") }
     _ = run_command(journaled, input: "C1 BEANS 24")
     expect run_command(journaled, input: "C2 BEANS 24\nC1 BEANS 24") == CommandResult {
@@ -206,7 +225,7 @@ test "a journal remembers cases and their space after a restart" with scenarios 
 }
 
 test "two scanners with one journal share the space" with scenarios {
-  with_store(() => {
+  with_store(example, () => {
     first = start_command(journaled)
     second = start_command(journaled)
     expect_answer(first, "C1 BEANS 24", "24 to shelf A1")
@@ -218,7 +237,7 @@ test "two scanners with one journal share the space" with scenarios {
 }
 
 test "a scanner goes by another's corrections, and makes each only once" with scenarios {
-  with_store(() => {
+  with_store(example, () => {
     first = start_command(journaled)
     expect_answer(first, "C1 BEANS 24", "24 to shelf A1")
     _ = run_command(journaled, input: "cancel C1\nC1 BEANS 24\ncount A1 BEANS 30")
@@ -231,7 +250,7 @@ test "a scanner goes by another's corrections, and makes each only once" with sc
 }
 
 test "a journal is still kept in a folder where it can't be replaced" with scenarios {
-  with_store(() => {
+  with_store(example, () => {
     _ = run_command(journaled, input: "C1 BEANS 24")
     main_host().edit_disk(disk => {
       with Fs, Disk, FileInfo, FileControl = edit disk { file_details.chmod(".", 0o555) }
@@ -246,14 +265,14 @@ test "a journal is still kept in a folder where it can't be replaced" with scena
 
 test "two scans at once act as if one came after the other" with scenarios {
   other = each("C1 BEANS 24", "C2 BEANS 24")
-  with_store(
-    () => check_concurrent(journaled, journaled, first_input: "C1 BEANS 24", second_input: other)
-  )
+  with_store(example, () => {
+    check_concurrent(journaled, journaled, first_input: "C1 BEANS 24", second_input: other)
+  })
 }
 
 test "whatever fails in a run and in its restart, each case ends up recorded once" with scenarios {
   input = "C1 BEANS 24\nC2 BEANS 24"
-  with_store(() => {
+  with_store(example, () => {
     _ = run_command("store --journal undisturbed", input: input)
     simulate(() => for _ in 0..2 { _ = run_command(journaled, input: input) })
     expect run_command(journaled, input: input).exit_code == 0
@@ -265,7 +284,7 @@ test "whatever fails in a run and in its restart, each case ends up recorded onc
 test "a crash keeps each correction whole or not at all, and any that was shown" with scenarios {
   scanned = "C1 BEANS 24\nC2 BEANS 6\n"
   corrections = ["count A1 BEANS 48\n", "cancel C1\n"]
-  with_store(() => {
+  with_store(example, () => {
     // What a later run says if none, one or both of the corrections were kept.
     outcomes = List.filled_by(3, kept => {
       arguments = "store --journal kept{kept}"
@@ -287,7 +306,7 @@ test "after a crash in a count, giving it again and rescanning shows every move"
     "C1 BEANS 24 -> 24 to ledge TOP1 | was 24 to shelf A1",
     "C2 BEANS 6 -> 6 to ledge TOP1 | was 6 to shelf A1",
   ]
-  with_store(() => {
+  with_store(example, () => {
     _ = run_command(journaled, input: scanned)
     shown = simulate(() => run_command(journaled, input: count)).stdout
     again = run_command(journaled, input: count).stdout
@@ -303,7 +322,7 @@ test "a correction and another line at once act as if one came after the other" 
     ("cancel C1", "count A1 BEANS 30"),
     ("count A1 BEANS 30", "C2 BEANS 24"),
   )
-  with_store(() => {
+  with_store(example, () => {
     _ = run_command(journaled, input: "C1 BEANS 24")
     check_concurrent(journaled, journaled, first_input: first, second_input: second)
   })
@@ -312,7 +331,7 @@ test "a correction and another line at once act as if one came after the other" 
 const journal_is_gone: Str = "shelf-or-back-room: the --journal file was removed, emptied or changed during this run, so cases may have been lost, and you have to count again before beginning a new journal\n"
 
 test "a scanner that has seen no case stops if its journal goes" with scenarios {
-  with_store(() => {
+  with_store(example, () => {
     process = start_command(journaled)
     wait(1s)
     _ = run_command(journaled, input: "C1 BEANS 24")
@@ -331,7 +350,7 @@ const journaled_in_folder = "store --journal journals/night"
 
 // Runs a scanner whose journal is in a folder of its own.
 fn with_running_scanner(scene: fn(HostProcess)) {
-  with_store(() => {
+  with_store(example, () => {
     write_file("journals/night", "")
     process = start_command(journaled_in_folder)
     wait(1s)
@@ -394,7 +413,7 @@ test "a journal that goes in the middle of a turn is reported as gone" with scen
 }
 
 test "a run stops if its journal loses a correction" with scenarios {
-  with_store(() => {
+  with_store(example, () => {
     process = start_command(journaled)
     expect_answer(process, "C1 BEANS 24", "24 to shelf A1")
     before = journal_text()
@@ -408,7 +427,7 @@ test "a run stops if its journal loses a correction" with scenarios {
 }
 
 test "an unfinished record is dropped, with a notice" with scenarios {
-  with_store(() => {
+  with_store(example, () => {
     _ = run_command(journaled, input: "C1 BEANS 24")
     whole = journal_text()
     write_file("night", whole[..whole.size - 5])
@@ -422,7 +441,7 @@ test "an unfinished record is dropped, with a notice" with scenarios {
 }
 
 test "a damaged record of a case that was shown stops the run, and is left alone" with scenarios {
-  with_store(() => {
+  with_store(example, () => {
     running = start_command(journaled)
     expect_answer(running, "A BEANS 24", "24 to shelf A1")
     _ = run_command(journaled, input: "B BEANS 24")
@@ -439,7 +458,7 @@ test "a damaged record of a case that was shown stops the run, and is left alone
 }
 
 test "a journal that has lost many records isn't taken for one that's unfinished" with scenarios {
-  with_store(() => {
+  with_store(example, () => {
     _ = run_command(journaled, input: List.filled_by(30, at => "C{at} BEANS 1\n").join(""))
     whole = journal_text()
     (header, some(records)) = whole.cut('\n') else panic("a journal has a header")
@@ -458,7 +477,7 @@ test "a journal that has lost many records isn't taken for one that's unfinished
 }
 
 test "a case keeps its space if its record loses its newline" with scenarios {
-  with_store(() => {
+  with_store(example, () => {
     running = start_command(journaled)
     expect_answer(running, "A BEANS 24", "24 to shelf A1")
     _ = run_command(journaled, input: "B BEANS 24")
@@ -477,7 +496,7 @@ test "a case keeps its space if its record loses its newline" with scenarios {
 // A power cut can keep either of a record's two sectors without the other.
 test "the night goes on after a crash in a record that spans two sectors" with scenarios {
   first = "{"A".repeat(360)} BEANS 24"
-  with_store(() => {
+  with_store(example, () => {
     _ = run_command("store --journal undisturbed", input: "{first}\nB BEANS 24")
     _ = run_command(journaled, input: first)
     expect journal_text().size < 512
@@ -488,7 +507,7 @@ test "the night goes on after a crash in a record that spans two sectors" with s
 }
 
 test "a file that isn't tonight's journal is refused and left alone" with scenarios {
-  with_store(() => {
+  with_store(example, () => {
     expect run_command("store --journal store/counts.csv", input: scans) == CommandResult {
       exit_code: 2,
       stderr: "shelf-or-back-room: the --journal file isn't a journal\n",
@@ -507,21 +526,13 @@ test "a file that isn't tonight's journal is refused and left alone" with scenar
 
 const store_was_edited: Str = "shelf-or-back-room: the --journal file was begun with other store files. To carry on tonight, undo the edit to them, and use `count` to correct a count. A new journal forgets every case, so it's for a new night or after counting again\n"
 
-const three_cases: Str = """
-  shelf-or-back-room journal 1 9aa09b58ec8c1218222cff2a34bcb38e9a03dc83d593833a5eaf1df165c555cb
-  6304e47d\tC1 BEANS 24\t24 to shelf A1
-  622b0b93\tC2 BEANS 24\t6 to shelf A1, 18 to ledge TOP1
-  134d0fb8\tC3 COLA 8\t2 to shelf A1, 6 to display END1
-
-  """
-
 test "after an edit to the store's files, the night goes on once it's undone" with scenarios {
   (path, text) = each(
     ("store/counts.csv", counts),
     ("store/shelves.csv", shelves),
     ("store/products.csv", products),
   )
-  with_store(() => {
+  with_store(example, () => {
     write_file("night", three_cases)
     write_file(path, "{text}\n")
     expect run_command(journaled, input: "C4 BEANS 24\n")
@@ -546,7 +557,7 @@ test "a scanner isn't told to undo an edit once a new journal has replaced its o
 }
 
 test "a run stops if its journal loses cases" with scenarios {
-  with_store(() => {
+  with_store(example, () => {
     _ = run_command(journaled)
     header = journal_text()
     process = start_command(journaled)
@@ -559,7 +570,7 @@ test "a run stops if its journal loses cases" with scenarios {
 }
 
 test "a record that's there twice doesn't hide one that's lost" with scenarios {
-  with_store(() => {
+  with_store(example, () => {
     process = start_command(journaled)
     expect_answer(process, "A COLA 2", "2 to shelf A1")
     expect_answer(process, "B BEANS 24", "24 to shelf A1")
@@ -573,7 +584,7 @@ test "a record that's there twice doesn't hide one that's lost" with scenarios {
 test "a run goes on with a rewritten journal exactly if its cases are all there" with scenarios {
   // Records 0 and 1 are this run's cases, 2 is someone else's, and 3 stands for no record.
   kept = [each(0..4), each(0..4), each(0..4)]
-  with_store(() => {
+  with_store(example, () => {
     process = start_command(journaled)
     expect_answer(process, "A COLA 2", "2 to shelf A1")
     expect_answer(process, "B BEANS 24", "24 to shelf A1")
@@ -588,7 +599,7 @@ test "a run goes on with a rewritten journal exactly if its cases are all there"
 
 // The cases are scanned again in the other order, so a forgotten one would be sent somewhere else.
 test "an instruction that was shown outlasts any crash" with scenarios {
-  with_store(() => {
+  with_store(example, () => {
     shown = simulate(() => run_command(journaled, input: "C1 BEANS 24\nC2 BEANS 24")).stdout
     again = run_command(journaled, input: "C2 BEANS 24\nC1 BEANS 24")
     expect again.exit_code == 0
@@ -612,11 +623,10 @@ fn leave_unsaved_record(process: HostProcess, scan: Str, failed_cut: Str) {
   expect journal_text().contains(scan) and not process.stdout().contains(scan)
 }
 
-const repeat_mark: Str = " | already scanned"
 const cut_fails: Str = "error(Disk.truncate_and_reopen, 1, failed(other))"
 
 test "a case that's scanned again after the disk failed keeps its space" with scenarios {
-  with_store(() => {
+  with_store(example, () => {
     process = start_command(journaled)
     expect_answer(process, "A COLA 2", "2 to shelf A1")
     leave_unsaved_record(process, "B BEANS 24", cut_fails)
@@ -631,7 +641,7 @@ test "whatever a restart shows after the disk failed outlasts a power cut" with 
   failed_cut = each(cut_fails, "crash(Disk.truncate_and_reopen, 1)")
   unsaved = "{"B".repeat(each(1, 5000))} BEANS 24"  // The long one reaches a new block of the disk.
   input = each(unsaved, "C BEANS 24", "C BEANS 24\nD COLA 8\n{unsaved}")
-  with_store(() => {
+  with_store(example, () => {
     process = start_command(journaled)
     expect_answer(process, "A COLA 2", "2 to shelf A1")
     leave_unsaved_record(process, unsaved, failed_cut)
@@ -641,11 +651,6 @@ test "whatever a restart shows after the disk failed outlasts a power cut" with 
     repeats = shown.stdout.lines().map(line => "{line.trim_suffix(repeat_mark)}{repeat_mark}\n")
     expect run_command(journaled, input: input) == CommandResult { stdout: repeats.join("") }
   })
-}
-
-fn expect_night(input: Str, expected: CommandResult) {
-  arguments = each("store", journaled)
-  with_store(() => { expect run_command(arguments, input: input) == expected })
 }
 
 test "a cancelled case gives back its space and its code" with scenarios {
@@ -673,7 +678,7 @@ test "a cancelled case gives back its space and its code" with scenarios {
     C4 BAENS 6 -> cancelled | was 6 to back room
 
     """
-  expect_night(input, CommandResult { stdout })
+  expect_night(example, input, CommandResult { stdout })
 }
 
 test "a count moves only the cases that no longer fit" with scenarios {
@@ -699,7 +704,7 @@ test "a count moves only the cases that no longer fit" with scenarios {
     C3 BEANS 36 -> 34 to shelf A1, 2 to ledge TOP1
 
     """
-  expect_night(input, CommandResult { stdout })
+  expect_night(example, input, CommandResult { stdout })
 }
 
 test "a count can put a place out of use, and another bring it back" with scenarios {
@@ -722,7 +727,7 @@ test "a count can put a place out of use, and another bring it back" with scenar
 
     """
   stderr = "shelf-or-back-room: A1 will be given nothing, since its counts and facings need more than its width\n"
-  expect_night(input, CommandResult { stdout, stderr })
+  expect_night(example, input, CommandResult { stdout, stderr })
 }
 
 test "warnings go by the corrected counts and the standing cases" with scenarios {
@@ -753,7 +758,7 @@ test "warnings go by the corrected counts and the standing cases" with scenarios
     C5 MILK 2 2027-01-28 -> 2 to shelf DAIRY
 
     """
-  expect_night(input, CommandResult { stdout })
+  expect_night(example, input, CommandResult { stdout })
 }
 
 test "among equal dates, a warning names counted stock and then the oldest case" with scenarios {
@@ -782,7 +787,7 @@ test "among equal dates, a warning names counted stock and then the oldest case"
     C6 BEANS 60 -> 30 to shelf A1, 30 to back room | was 30 to shelf A1, 30 to ledge TOP1
 
     """
-  expect_night(input, CommandResult { stdout })
+  expect_night(example, input, CommandResult { stdout })
 }
 
 test "a correction that's refused changes nothing" with scenarios {
@@ -821,10 +826,10 @@ test "a correction that's refused changes nothing" with scenarios {
     shelf-or-back-room: line 12: there's no standing case C2
 
     """
-  expect_night(input, CommandResult { exit_code: 1, stdout, stderr })
+  expect_night(example, input, CommandResult { exit_code: 1, stdout, stderr })
 }
 
-test "a journal from before takes corrections, and a restart goes by them" with scenarios {
+test "a journal written before there were corrections takes them, across a restart" with scenarios {
   first = """
     C3 COLA 8 -> cancelled | was 2 to shelf A1, 6 to display END1
     count A1 BEANS 30 -> was 18
@@ -849,7 +854,7 @@ test "a journal from before takes corrections, and a restart goes by them" with 
     C4 BEANS 12 -> 12 to shelf A1
 
     """
-  with_store(() => {
+  with_store(example, () => {
     write_file("night", three_cases)
     expect run_command(journaled, input: "cancel C3\ncount A1 BEANS 30")
       == CommandResult { stdout: first }
@@ -858,7 +863,8 @@ test "a journal from before takes corrections, and a restart goes by them" with 
   })
 }
 
-test "a journal from before may have cases called cancel and count" with scenarios {
+test "a journal written before there were corrections may have cases called cancel and count"
+    with scenarios {
   before = """
     shelf-or-back-room journal 1 9aa09b58ec8c1218222cff2a34bcb38e9a03dc83d593833a5eaf1df165c555cb
     6d037ef8\tcancel BEANS 24\t24 to shelf A1
@@ -872,7 +878,7 @@ test "a journal from before may have cases called cancel and count" with scenari
     count BEANS 6 2028-09-01 -> 6 to ledge TOP1 | was 6 to shelf A1
 
     """
-  with_store(() => {
+  with_store(example, () => {
     write_file("night", before)
     expect run_command(journaled, input: "C1 BEANS 6\ncancel cancel\ncount A1 BEANS 48")
       == CommandResult { stdout }
@@ -880,20 +886,13 @@ test "a journal from before may have cases called cancel and count" with scenari
   })
 }
 
-// The store has the example's products, and these rows of shelves and of counts.
-fn with_ledges(shelf_rows: Str, count_rows: Str, scene: fn()) {
-  with_store(() => {
-    write_file("store/shelves.csv", "shelf,kind,width_mm,height_mm,depth_mm,ledge\n{shelf_rows}")
-    write_file("store/counts.csv", "shelf,sku,units,facings,expires\n{count_rows}")
-    scene()
-  })
-}
-
-fn expect_ledge_night(shelf_rows: Str, count_rows: Str, input: Str, expected: CommandResult) {
-  arguments = each("store", journaled)
-  with_ledges(shelf_rows, count_rows, () => {
-    expect run_command(arguments, input: input) == expected
-  })
+// Returns a store with the example's products, and these rows of shelves and of counts.
+fn ledge_store(shelf_rows: Str, count_rows: Str) -> StoreFiles {
+  StoreFiles {
+    ..example,
+    shelves: "shelf,kind,width_mm,height_mm,depth_mm,ledge\n{shelf_rows}",
+    counts: "shelf,sku,units,facings,expires\n{count_rows}",
+  }
 }
 
 const under_a_ledge: Str = "A1,home,1000,350,450,TOP1\nTOP1,overhead,600,400,450,\n"
@@ -923,7 +922,7 @@ test "every product on a shelf shares the ledge that's named above it" with scen
     C2 BEANS 24 -> 6 to shelf A1, 18 to ledge TOP1 | already scanned
 
     """
-  expect_ledge_night(under_a_ledge, count_rows, input, CommandResult { stdout })
+  expect_night(ledge_store(under_a_ledge, count_rows), input, CommandResult { stdout })
 }
 
 test "a product's row for a named ledge is used instead" with scenarios {
@@ -942,7 +941,7 @@ test "a product's row for a named ledge is used instead" with scenarios {
     C4 COLA 1 -> 1 to back room
 
     """
-  expect_ledge_night(under_a_ledge, count_rows, input, CommandResult { stdout })
+  expect_night(ledge_store(under_a_ledge, count_rows), input, CommandResult { stdout })
 }
 
 test "named ledges follow those with a row, once each, in their shelves' order" with scenarios {
@@ -982,7 +981,7 @@ test "named ledges follow those with a row, once each, in their shelves' order" 
     C6 COLA 4 -> 4 to back room
 
     """
-  expect_ledge_night(shelf_rows, count_rows, input, CommandResult { stdout })
+  expect_night(ledge_store(shelf_rows, count_rows), input, CommandResult { stdout })
 }
 
 test "count and cancel work on a named ledge" with scenarios {
@@ -1007,7 +1006,7 @@ test "count and cancel work on a named ledge" with scenarios {
     C4 BEANS 60 -> 60 to ledge TOP1
 
     """
-  expect_ledge_night(under_a_ledge, full_shelf, input, CommandResult { stdout })
+  expect_night(ledge_store(under_a_ledge, full_shelf), input, CommandResult { stdout })
 }
 
 test "a product that's too large for a named ledge doesn't use it" with scenarios {
@@ -1026,19 +1025,23 @@ test "a product that's too large for a named ledge doesn't use it" with scenario
 
     """
   stderr = "shelf-or-back-room: line 2: counts.csv has no row for COLA on TOP1\n"
-  expect_ledge_night(shelf_rows, full_shelf, input, CommandResult { exit_code: 1, stdout, stderr })
+  expect_night(ledge_store(shelf_rows, full_shelf), input, CommandResult {
+    exit_code: 1,
+    stdout,
+    stderr,
+  })
 }
 
 test "a shelf that names a display as its ledge stops the run" with scenarios {
   shelf_rows = "A1,home,1000,350,450,END1\nEND1,promotion,450,350,450,\n"
-  expect_ledge_night(shelf_rows, full_shelf, "C1 BEANS 24\n", CommandResult {
+  expect_night(ledge_store(shelf_rows, full_shelf), "C1 BEANS 24\n", CommandResult {
     exit_code: 2,
     stderr: "shelf-or-back-room: shelves.csv: shelf A1 has END1 above it, which isn't a listed ledge, on line 2\n",
   })
 }
 
 test "a heading of Ledge stops the run" with scenarios {
-  with_ledges(under_a_ledge, "A1,BEANS,18,4,\n", () => {
+  with_store(ledge_store(under_a_ledge, "A1,BEANS,18,4,\n"), () => {
     write_file("store/shelves.csv", "shelf,kind,width_mm,height_mm,depth_mm,Ledge\n{under_a_ledge}")
     expect run_command("store", input: "C1 BEANS 48\n") == CommandResult {
       exit_code: 2,
@@ -1062,7 +1065,7 @@ test "a restart goes by the counts and the cases on a named ledge" with scenario
     C3 COLA 4 -> 4 to ledge TOP1
 
     """
-  with_ledges(under_a_ledge, "A1,BEANS,18,4,\nA1,COLA,24,6,\n", () => {
+  with_store(ledge_store(under_a_ledge, "A1,BEANS,18,4,\nA1,COLA,24,6,\n"), () => {
     expect run_command(journaled, input: "C1 BEANS 24\ncount TOP1 COLA 16\ncount A1 BEANS 48\n")
       == CommandResult { stdout: first }
     expect run_command(journaled, input: "C1 BEANS 24\nC2 BEANS 12\ncancel C1\nC3 COLA 4\n")
@@ -1087,29 +1090,24 @@ test "cold goods are never sent to a named ledge, but can be counted there" with
 
     """
   count_rows = "A1,MILK,6,1,\nA1,PEAS,6,1,\nA1,BEANS,48,4,\n"
-  expect_ledge_night(under_a_ledge, count_rows, input, CommandResult { stdout })
+  expect_night(ledge_store(under_a_ledge, count_rows), input, CommandResult { stdout })
 }
 
 test "two products that race for a named ledge act as if one came first" with scenarios {
-  with_ledges(under_a_ledge, full_shelf, () => {
+  with_store(ledge_store(under_a_ledge, full_shelf), () => {
     check_concurrent(journaled, journaled, first_input: "C1 BEANS 60", second_input: "C2 COLA 12")
   })
 }
 
-fn with_store_of(model: Model, scene: fn()) {
+fn store_of(model: Model) -> StoreFiles {
   (product_rows, shelf_rows, count_rows) = model.files()
-  with_store(() => {
-    write_file("store/products.csv", product_rows)
-    write_file("store/shelves.csv", shelf_rows)
-    write_file("store/counts.csv", count_rows)
-    scene()
-  })
+  StoreFiles { products: product_rows, shelves: shelf_rows, counts: count_rows }
 }
 
 test "a place is reported whenever the model finds it overfull" (world: World, steps: [Step; 16])
     with scenarios {
   var model = Model(world)
-  with_store_of(copy model, () => {
+  with_store(store_of(model), () => {
     var overfull = [0, 1, 2, 3].filter(at => model.is_overfull(at))
     for step in steps {
       if model.reply(step) is not none
@@ -1139,8 +1137,11 @@ test "three scanners that restart at any time answer as one model does" (
   expect_one_night(world.crowded(), turns, List.filled(turns.size, none))
 }
 
-test "so do three that take corrections" (world: World, turns: [Turn; 6], steps: [Step; 6])
-    with scenarios {
+test "three scanners that take corrections and restart answer as one model does" (
+  world: World,
+  turns: [Turn; 6],
+  steps: [Step; 6],
+) with scenarios {
   numbered = List.filled_by(6, at => Turn {
     ..turns[at],
     delivery: Delivery { ..turns[at].delivery, case: at },
@@ -1153,7 +1154,7 @@ test "so do three that take corrections" (world: World, turns: [Turn; 6], steps:
 // Every turn is taken twice, the second time by another scanner. Its extra step is a third one's.
 fn expect_one_night(world: World, turns: [Turn], extra_steps: [Step?]) {
   var model = Model(world)
-  with_store_of(copy model, () => {
+  with_store(store_of(model), () => {
     var scanners = List.filled_by(3, _ => start_command(journaled))
     for round in 0..2 {
       for number, turn in turns {
