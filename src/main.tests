@@ -13,7 +13,7 @@ const shelves: Str = embed "../example/shelves.csv"
 const counts: Str = embed "../example/counts.csv"
 const scans: Str = embed "../example/scans.txt"
 
-const example = StoreFiles { products, shelves, counts }
+pub const example = StoreFiles { products, shelves, counts }
 
 const journaled = "store --journal night"
 const repeat_mark: Str = " | already scanned"
@@ -28,7 +28,7 @@ const three_cases: Str = """
   """
 
 // Runs a test's commands on a machine that has these files in the folder `store`.
-fn with_store(store: StoreFiles, scene: fn()) {
+pub fn with_store(store: StoreFiles, scene: fn()) {
   scenarios.run(
     main,
     autostart: false,
@@ -48,7 +48,7 @@ fn expect_night(store: StoreFiles, input: Str, expected: CommandResult) {
 }
 
 // Types a scan, and waits for its answer.
-fn expect_answer(process: HostProcess, scan: Str, instruction: Str) {
+pub fn expect_answer(process: HostProcess, scan: Str, instruction: Str) {
   process.type_text("{scan}\n")
   expect becomes_true(1s, () => process.stdout().ends_with("{scan} -> {instruction}\n"))
 }
@@ -328,104 +328,6 @@ test "a correction and another line at once act as if one came after the other" 
   })
 }
 
-const journal_is_gone: Str = "shelf-or-back-room: the --journal file was removed, emptied or changed during this run, so cases may have been lost, and you have to count again before beginning a new journal\n"
-
-test "a scanner that has seen no case stops if its journal goes" with scenarios {
-  with_store(example, () => {
-    process = start_command(journaled)
-    wait(1s)
-    _ = run_command(journaled, input: "C1 BEANS 24")
-    if each(true, false) { remove_file("night") } else { write_file("night", "") }
-    process.type_text("C3 BEANS 24\n")
-    process.close_input()
-    expect process.wait_for_exit(1s) == 2
-    expect process.stdout() == "" and process.stderr() == journal_is_gone
-  })
-}
-
-// After the last two, the scanner can't even make a file of that name.
-type Loss = removed | emptied | folder_removed | removed_by_owner
-
-const journaled_in_folder = "store --journal journals/night"
-
-// Runs a scanner whose journal is in a folder of its own.
-fn with_running_scanner(scene: fn(HostProcess)) {
-  with_store(example, () => {
-    write_file("journals/night", "")
-    process = start_command(journaled_in_folder)
-    wait(1s)
-    scene(process)
-  })
-}
-
-fn lose_journal(loss: Loss) {
-  match loss {
-    :removed => remove_file("journals/night")
-    :emptied => write_file("journals/night", "")
-    :folder_removed => {
-      remove_file("journals/night")
-      main_host().edit_disk(disk => { _ = disk.folders.swap_remove("journals") })
-    }
-    :removed_by_owner => {
-      remove_file("journals/night")
-      main_host().edit_disk(disk => {
-        with Fs, Disk, FileInfo, FileControl = edit disk { file_details.chmod("journals", 0o555) }
-      })
-    }
-  }
-}
-
-fn expect_stop_for_loss(process: HostProcess, line: Str) {
-  shown = process.stdout()
-  if process.exit_code() is none { process.type_text("{line}\n") }
-  expect process.wait_for_exit(1s) == 2
-  expect process.stdout() == shown and process.stderr().ends_with(journal_is_gone)
-  expect not (read_file("journals/night") else "").contains("shelf-or-back-room journal")
-}
-
-test "no line is answered once the journal has gone, whatever the scanner has seen" with scenarios {
-  with_running_scanner(process => {
-    process.type_text(each("", "cancel C9\n", "C1 BEANS 24\n"))
-    wait(1s)
-    if each(false, true) { _ = run_command(journaled_in_folder, input: "C2 BEANS 24") }
-    lose_journal(each(Loss.all))
-    expect_stop_for_loss(process, each("C1 BEANS 24", "cancel C1", "count A1 BEANS 0"))
-  })
-}
-
-test "a journal that goes in the middle of a turn is reported as gone" with scenarios {
-  (loss, operation) = (each(Loss.all), each(1..=30))
-  with_running_scanner(process => {
-    (_, lost) = sim.pause_at_file_operation(
-      operation,
-      1s,
-      () => {
-        process.type_text("C1 BEANS 24\n")
-        wait(2s)
-      },
-      _ => lose_journal(loss),
-    )
-
-    if operation == 30 { expect lost is none }  // So no operation was left out.
-    if lost is none { lose_journal(loss) }
-    expect_stop_for_loss(process, "C2 BEANS 24")
-  })
-}
-
-test "a run stops if its journal loses a correction" with scenarios {
-  with_store(example, () => {
-    process = start_command(journaled)
-    expect_answer(process, "C1 BEANS 24", "24 to shelf A1")
-    before = journal_text()
-    process.type_text(each("cancel C1\n", "count A1 BEANS 30\n"))
-    expect becomes_true(1s, () => process.stdout().contains("was"))
-    write_file("night", before)
-    process.type_text("C2 BEANS 24\n")
-    expect process.wait_for_exit(1s) == 2
-    expect process.stderr() == journal_is_gone
-  })
-}
-
 test "an unfinished record is dropped, with a notice" with scenarios {
   with_store(example, () => {
     _ = run_command(journaled, input: "C1 BEANS 24")
@@ -542,58 +444,6 @@ test "after an edit to the store's files, the night goes on once it's undone" wi
     write_file(path, text)
     expect run_command(journaled, input: "C4 BEANS 24\n")
       == CommandResult { stdout: "C4 BEANS 24 -> 24 to ledge TOP1\n" }
-  })
-}
-
-test "a scanner isn't told to undo an edit once a new journal has replaced its own" with scenarios {
-  with_running_scanner(process => {
-    write_file("store/counts.csv", "{counts}\n")
-    lose_journal(:removed)
-    expect run_command(journaled_in_folder) == CommandResult {}
-    process.type_text("C1 BEANS 24\n")
-    expect process.wait_for_exit(1s) == 2
-    expect process.stdout() == "" and process.stderr() == journal_is_gone
-  })
-}
-
-test "a run stops if its journal loses cases" with scenarios {
-  with_store(example, () => {
-    _ = run_command(journaled)
-    header = journal_text()
-    process = start_command(journaled)
-    expect_answer(process, "C1 BEANS 24", "24 to shelf A1")
-    write_file("night", each("", header[..]))
-    process.type_text("C2 BEANS 24\n")
-    expect process.wait_for_exit(1s) == 2
-    expect process.stderr() == journal_is_gone
-  })
-}
-
-test "a record that's there twice doesn't hide one that's lost" with scenarios {
-  with_store(example, () => {
-    process = start_command(journaled)
-    expect_answer(process, "A COLA 2", "2 to shelf A1")
-    expect_answer(process, "B BEANS 24", "24 to shelf A1")
-    [header, first, _] = journal_text().lines() else panic("there's a header and two records")
-    write_file("night", "{header}\n{first}\n{first}\n")
-    process.type_text("C MILK 1\n")
-    expect process.wait_for_exit(1s) == 2
-  })
-}
-
-test "a run goes on with a rewritten journal exactly if its cases are all there" with scenarios {
-  // Records 0 and 1 are this run's cases, 2 is someone else's, and 3 stands for no record.
-  kept = [each(0..4), each(0..4), each(0..4)]
-  with_store(example, () => {
-    process = start_command(journaled)
-    expect_answer(process, "A COLA 2", "2 to shelf A1")
-    expect_answer(process, "B BEANS 24", "24 to shelf A1")
-    _ = run_command(journaled, input: "C PEAS 10")
-    lines = journal_text().lines().map(line => "{line}\n")
-    write_file("night", lines[0] + kept.filter_map(at => lines.get(1 + at)).join(""))
-    process.type_text("D MILK 1\n")
-    process.close_input()
-    expect process.wait_for_exit(1s) == if kept.has(0) and kept.has(1) { 0 } else { 2 }
   })
 }
 
