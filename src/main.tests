@@ -1,9 +1,7 @@
 // These tests run the real main on a simulated machine.
-import file_details
-import sim
 import server/scenarios {
-  CommandResult, HostProcess, becomes_true, check_concurrent, read_file, run_command, start_command,
-  write_file, power_loss, main_host, remove_file, wait,
+  CommandResult, HostProcess, becomes_true, check_concurrent, power_loss, read_file, run_command,
+  start_command, write_file,
 }
 import ./model { Delivery, Model, Step, World }
 import ./store_files { StoreFiles }
@@ -11,15 +9,15 @@ import ./store_files { StoreFiles }
 const products: Str = embed "../example/products.csv"
 const shelves: Str = embed "../example/shelves.csv"
 const counts: Str = embed "../example/counts.csv"
-const scans: Str = embed "../example/scans.txt"
+pub const scans: Str = embed "../example/scans.txt"
 
 pub const example = StoreFiles { products, shelves, counts }
 
-const journaled = "store --journal night"
+pub const journaled = "store --journal night"
 const repeat_mark: Str = " | already scanned"
 
 // A journal for the example, as the program wrote it before there were corrections.
-const three_cases: Str = """
+pub const three_cases: Str = """
   shelf-or-back-room journal 1 9aa09b58ec8c1218222cff2a34bcb38e9a03dc83d593833a5eaf1df165c555cb
   6304e47d\tC1 BEANS 24\t24 to shelf A1
   622b0b93\tC2 BEANS 24\t6 to shelf A1, 18 to ledge TOP1
@@ -53,7 +51,7 @@ pub fn expect_answer(process: HostProcess, scan: Str, instruction: Str) {
   expect becomes_true(1s, () => process.stdout().ends_with("{scan} -> {instruction}\n"))
 }
 
-fn journal_text() -> Text { read_file("night") else panic("a run begins its journal") }
+pub fn journal_text() -> Text { read_file("night") else panic("a run begins its journal") }
 
 test "the example night" with scenarios {
   stdout = """
@@ -214,62 +212,6 @@ test "an instruction that can't be shown stops the run" with scenarios {
   })
 }
 
-test "a journal remembers cases and their space after a restart" with scenarios {
-  with_store(example, () => {
-    if each(false, true) { write_file("night", "") }
-    _ = run_command(journaled, input: "C1 BEANS 24")
-    expect run_command(journaled, input: "C2 BEANS 24\nC1 BEANS 24") == CommandResult {
-      stdout: "C2 BEANS 24 -> 6 to shelf A1, 18 to ledge TOP1\nC1 BEANS 24 -> 24 to shelf A1 | already scanned\n",
-    }
-  })
-}
-
-test "two scanners with one journal share the space" with scenarios {
-  with_store(example, () => {
-    first = start_command(journaled)
-    second = start_command(journaled)
-    expect_answer(first, "C1 BEANS 24", "24 to shelf A1")
-    expect_answer(second, "C2 BEANS 24", "6 to shelf A1, 18 to ledge TOP1")
-    second.type_text("C1 BEANS 5\n")  // This one is refused.
-    expect_answer(second, "C1 BEANS 24", "24 to shelf A1 | already scanned")
-    expect_answer(first, "C3 BEANS 6", "6 to ledge TOP1")
-  })
-}
-
-test "a scanner goes by another's corrections, and makes each only once" with scenarios {
-  with_store(example, () => {
-    first = start_command(journaled)
-    expect_answer(first, "C1 BEANS 24", "24 to shelf A1")
-    _ = run_command(journaled, input: "cancel C1\nC1 BEANS 24\ncount A1 BEANS 30")
-    moved = "18 to shelf A1, 6 to ledge TOP1 | was 24 to shelf A1"
-    expect_answer(first, "C1 BEANS 24", "{moved} | already scanned")
-    expect_answer(first, "count A1 BEANS 0", "was 30")
-    _ = run_command(journaled)  // This replaces the file, so the first scanner reads it all again.
-    expect_answer(first, "C2 BEANS 36", "30 to shelf A1, 6 to ledge TOP1")
-  })
-}
-
-test "a journal is still kept in a folder where it can't be replaced" with scenarios {
-  with_store(example, () => {
-    _ = run_command(journaled, input: "C1 BEANS 24")
-    main_host().edit_disk(disk => {
-      with Fs, Disk, FileInfo, FileControl = edit disk { file_details.chmod(".", 0o555) }
-    })
-
-    expect run_command("store --journal another").exit_code == 2
-    expect run_command(journaled, input: "C2 BEANS 24")
-      == CommandResult { stdout: "C2 BEANS 24 -> 6 to shelf A1, 18 to ledge TOP1\n" }
-    expect journal_text().contains("C2 BEANS 24")
-  })
-}
-
-test "two scans at once act as if one came after the other" with scenarios {
-  other = each("C1 BEANS 24", "C2 BEANS 24")
-  with_store(example, () => {
-    check_concurrent(journaled, journaled, first_input: "C1 BEANS 24", second_input: other)
-  })
-}
-
 test "whatever fails in a run and in its restart, each case ends up recorded once" with scenarios {
   input = "C1 BEANS 24\nC2 BEANS 24"
   with_store(example, () => {
@@ -313,18 +255,6 @@ test "after a crash in a count, giving it again and rescanning shows every move"
     if shown != "" { expect again == "count A1 BEANS 48 -> was 48\n" }
     expect run_command(journaled, input: scanned)
       == CommandResult { stdout: moves.map(line => "{line}{repeat_mark}\n").join("") }
-  })
-}
-
-test "a correction and another line at once act as if one came after the other" with scenarios {
-  (first, second) = each(
-    ("cancel C1", "cancel C1"),
-    ("cancel C1", "count A1 BEANS 30"),
-    ("count A1 BEANS 30", "C2 BEANS 24"),
-  )
-  with_store(example, () => {
-    _ = run_command(journaled, input: "C1 BEANS 24")
-    check_concurrent(journaled, journaled, first_input: first, second_input: second)
   })
 }
 
@@ -405,45 +335,6 @@ test "the night goes on after a crash in a record that spans two sectors" with s
     _ = simulate(() => run_command(journaled, input: "B BEANS 24"))
     expect run_command(journaled, input: "B BEANS 24").exit_code == 0
     expect read_file("night") == read_file("undisturbed") and journal_text().size > 512
-  })
-}
-
-test "a file that isn't tonight's journal is refused and left alone" with scenarios {
-  with_store(example, () => {
-    expect run_command("store --journal store/counts.csv", input: scans) == CommandResult {
-      exit_code: 2,
-      stderr: "shelf-or-back-room: the --journal file isn't a journal\n",
-    }
-
-    expect read_file("store/counts.csv") == counts
-
-    _ = run_command(journaled, input: scans)
-    before = read_file("night")
-    write_file("store/counts.csv", counts.replace("BEANS,18", "BEANS,17"))
-    expect run_command(journaled, input: scans)
-      == CommandResult { exit_code: 2, stderr: store_was_edited }
-    expect read_file("night") == before
-  })
-}
-
-const store_was_edited: Str = "shelf-or-back-room: the --journal file was begun with other store files. To carry on tonight, undo the edit to them, and use `count` to correct a count. A new journal forgets every case, so it's for a new night or after counting again\n"
-
-test "after an edit to the store's files, the night goes on once it's undone" with scenarios {
-  (path, text) = each(
-    ("store/counts.csv", counts),
-    ("store/shelves.csv", shelves),
-    ("store/products.csv", products),
-  )
-  with_store(example, () => {
-    write_file("night", three_cases)
-    write_file(path, "{text}\n")
-    expect run_command(journaled, input: "C4 BEANS 24\n")
-      == CommandResult { exit_code: 2, stderr: store_was_edited }
-    expect journal_text() == three_cases
-
-    write_file(path, text)
-    expect run_command(journaled, input: "C4 BEANS 24\n")
-      == CommandResult { stdout: "C4 BEANS 24 -> 24 to ledge TOP1\n" }
   })
 }
 
@@ -677,63 +568,6 @@ test "a correction that's refused changes nothing" with scenarios {
 
     """
   expect_night(example, input, CommandResult { exit_code: 1, stdout, stderr })
-}
-
-test "a journal written before there were corrections takes them, across a restart" with scenarios {
-  first = """
-    C3 COLA 8 -> cancelled | was 2 to shelf A1, 6 to display END1
-    count A1 BEANS 30 -> was 18
-    C1 BEANS 24 -> 12 to shelf A1, 12 to ledge TOP1 | was 24 to shelf A1
-
-    """
-  input = """
-    C1 BEANS 24
-    C2 BEANS 24
-    C3 COLA 14
-    count A1 BEANS 30
-    cancel C1
-    C4 BEANS 12
-
-    """
-  second = """
-    C1 BEANS 24 -> 12 to shelf A1, 12 to ledge TOP1 | was 24 to shelf A1 | already scanned
-    C2 BEANS 24 -> 6 to shelf A1, 18 to ledge TOP1 | already scanned
-    C3 COLA 14 -> 12 to display END1, 2 to ledge TOP1
-    count A1 BEANS 30 -> was 30
-    C1 BEANS 24 -> cancelled | was 12 to shelf A1, 12 to ledge TOP1
-    C4 BEANS 12 -> 12 to shelf A1
-
-    """
-  with_store(example, () => {
-    write_file("night", three_cases)
-    expect run_command(journaled, input: "cancel C3\ncount A1 BEANS 30")
-      == CommandResult { stdout: first }
-    expect run_command(journaled, input: input) == CommandResult { stdout: second }
-    expect read_file("store/counts.csv") == counts
-  })
-}
-
-test "a journal written before there were corrections may have cases called cancel and count"
-    with scenarios {
-  before = """
-    shelf-or-back-room journal 1 9aa09b58ec8c1218222cff2a34bcb38e9a03dc83d593833a5eaf1df165c555cb
-    6d037ef8\tcancel BEANS 24\t24 to shelf A1
-    3aa45e0b\tcount BEANS 6 2028-09-01\t6 to shelf A1
-
-    """
-  stdout = """
-    C1 BEANS 6 -> 6 to ledge TOP1
-    cancel BEANS 24 -> cancelled | was 24 to shelf A1
-    count A1 BEANS 48 -> was 18
-    count BEANS 6 2028-09-01 -> 6 to ledge TOP1 | was 6 to shelf A1
-
-    """
-  with_store(example, () => {
-    write_file("night", before)
-    expect run_command(journaled, input: "C1 BEANS 6\ncancel cancel\ncount A1 BEANS 48")
-      == CommandResult { stdout }
-    expect run_command(journaled) == CommandResult {}
-  })
 }
 
 // Returns a store with the example's products, and these rows of shelves and of counts.
