@@ -1,0 +1,71 @@
+// Reading the store's files as a run starts.
+import server/scenarios { CommandResult, run_command, write_file }
+import ../main { example, scans, with_store }
+
+test "a store that's missing or invalid stops the run before any scan" with scenarios {
+  with_store(example, () => {
+    expect run_command("shop", input: scans) == CommandResult {
+      exit_code: 2,
+      stderr: "shelf-or-back-room: shop/products.csv: no such file or folder\n",
+    }
+
+    write_file("store/counts.csv", example.counts + "B9,COLA,1,,\n")
+    expect run_command("store", input: scans) == CommandResult {
+      exit_code: 2,
+      stderr: "shelf-or-back-room: counts.csv: there's no shelf B9, on line 9\n",
+    }
+  })
+}
+
+test "an overfull shelf is reported at the start" with scenarios {
+  with_store(example, () => {
+    write_file("store/counts.csv", example.counts.replace("A1,COLA,22", "A1,COLA,220"))
+    expect run_command("store", input: "C1 BEANS 6") == CommandResult {
+      stdout: "C1 BEANS 6 -> 6 to ledge TOP1\n",
+      stderr: "shelf-or-back-room: A1 will be given nothing, since its counts and facings need more than its width\n",
+    }
+  })
+}
+
+test "two ditto marks in the counts stop the run" with scenarios {
+  rows = """
+    shelf,sku,units,facings,expires,note
+    A1,BEANS,18,,,checked
+    END1,COLA,4,,,"
+    A1,COLA,22,6,,"
+
+    """
+  with_store(example, () => {
+    write_file("store/counts.csv", rows)
+    expect run_command("store", input: "C1 BEANS 120\n") == CommandResult {
+      exit_code: 2,
+      stderr: "shelf-or-back-room: counts.csv: a quote isn't closed before a line break, which no cell of this file may have, on line 3\n",
+    }
+  })
+}
+
+test "products and shelves may have notes of two lines, and counts quoted ones" with scenarios {
+  shelf_rows = """
+    shelf,kind,width_mm,height_mm,depth_mm,Ledge note
+    A1,home,1000,350,450,"none yet,
+    to be fitted"
+    END1,promotion,450,350,450,
+
+    """
+  count_rows = [
+    "shelf,sku,units,facings,expires,note",
+    `A1,BEANS,18,,,"checked, twice"`,
+    `END1,COLA,4,,,""""`,
+    `A1,COLA,22,6,,"6"" riser"`,
+  ]
+  with_store(example, () => {
+    write_file(
+      "store/products.csv",
+      example.products.replace("Baked beans 400 g", "\"Baked beans\n400 g\""),
+    )
+    write_file("store/shelves.csv", shelf_rows)
+    write_file("store/counts.csv", count_rows.map(row => "{row}\r\n").join(""))
+    expect run_command("store", input: "C1 BEANS 120\n")
+      == CommandResult { stdout: "C1 BEANS 120 -> 30 to shelf A1, 90 to back room\n" }
+  })
+}
