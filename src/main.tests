@@ -3,6 +3,7 @@
 //
 //   loading.tests        reading the store's files as a run starts
 //   input.tests          reading lines, refusing bad ones, and showing the answers
+//   placing.tests        where a case goes, and when it's split
 //   corrections.tests    `cancel` and `count`
 //   ledges.tests         ledges that are named in shelves.csv
 //   journal.tests        restarts, scanners that share a journal, and files that are refused as one

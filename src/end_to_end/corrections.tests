@@ -1,6 +1,7 @@
 // Corrections: what `cancel` and `count` change, and what they leave alone.
 import server/scenarios { CommandResult }
 import ../main { example, expect_night }
+import ../store_files { StoreFiles }
 
 test "a cancelled case gives back its space and its code" with scenarios {
   input = """
@@ -77,6 +78,20 @@ test "a count can put a place out of use, and another bring it back" with scenar
     """
   stderr = "shelf-or-back-room: A1 will be given nothing, since its counts and facings need more than its width\n"
   expect_night(example, input, CommandResult { stdout, stderr })
+}
+
+test "a count brings back a shelf that began overfull, and moves no case to it" with scenarios {
+  counts = "shelf,sku,units,facings,expires\nA1,BEANS,18,4,\nA1,COLA,220,6,\nTOP1,BEANS,0,,\n"
+  input = "C1 BEANS 6\ncount A1 COLA 22\nC2 BEANS 6\nC1 BEANS 6\n"
+  stdout = """
+    C1 BEANS 6 -> 6 to ledge TOP1
+    count A1 COLA 22 -> was 220
+    C2 BEANS 6 -> 6 to shelf A1
+    C1 BEANS 6 -> 6 to ledge TOP1 | already scanned
+
+    """
+  stderr = "shelf-or-back-room: A1 will be given nothing, since its counts and facings need more than its width\n"
+  expect_night(StoreFiles { ..example, counts }, input, CommandResult { stdout, stderr })
 }
 
 test "warnings go by the corrected counts and the standing cases" with scenarios {

@@ -2,7 +2,9 @@
 import server/scenarios {
   CommandResult, HostProcess, power_loss, read_file, run_command, start_command, write_file,
 }
-import ../main { example, expect_answer, journal_text, journaled, repeat_mark, with_store }
+import ../main {
+  example, expect_answer, journal_text, journaled, repeat_mark, three_cases, with_store,
+}
 
 // The cases are scanned again in the other order, so a forgotten one would be sent somewhere else.
 test "an instruction that was shown outlasts any crash" with scenarios {
@@ -133,6 +135,20 @@ test "an unfinished record is dropped, with a notice" with scenarios {
   })
 }
 
+test "an unfinished record's space is free again, and the cases before it stand" with scenarios {
+  stdout = """
+    C4 COLA 8 -> 2 to shelf A1, 6 to display END1
+    C2 BEANS 24 -> 6 to shelf A1, 18 to ledge TOP1 | already scanned
+
+    """
+  stderr = "an unfinished record was dropped from the end of the journal\n"
+  with_store(example, () => {
+    write_file("night", three_cases.trim_suffix("END1\n"))
+    expect run_command(journaled, input: "C4 COLA 8\nC2 BEANS 24\n")
+      == CommandResult { stdout, stderr }
+  })
+}
+
 test "a case keeps its space if its record loses its newline" with scenarios {
   with_store(example, () => {
     running = start_command(journaled)
@@ -164,6 +180,16 @@ test "a damaged record of a case that was shown stops the run, and is left alone
     expect running.wait_for_exit(1s) == 2 and running.stderr() == stderr
     expect running.stdout() == "A BEANS 24 -> 24 to shelf A1\n"
     expect journal_text() == damaged
+  })
+}
+
+test "a damaged record in the middle of a journal stops a restart" with scenarios {
+  with_store(example, () => {
+    write_file("night", three_cases.replace("TOP1", "TOP2"))
+    expect run_command(journaled, input: "C4 BEANS 24\n") == CommandResult {
+      exit_code: 2,
+      stderr: "shelf-or-back-room: the --journal file is damaged\n",
+    }
   })
 }
 

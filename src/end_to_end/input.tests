@@ -1,6 +1,6 @@
 // Reading lines as they arrive, refusing bad ones, and showing the answers.
 import server/scenarios { CommandResult, becomes_true, run_command, start_command }
-import ../main { example, with_store }
+import ../main { example, expect_night, with_store }
 
 test "each scan is answered before the next arrives" with scenarios {
   with_store(example, () => {
@@ -35,6 +35,40 @@ test "a bad scan is reported, and the night goes on" with scenarios {
         stderr,
       }
   })
+}
+
+test "a scan's numbers have limits, and its capitals matter but its spacing doesn't"
+    with scenarios {
+  input = """
+    C1 BEANS 24
+    C1 BEANS 6
+    C1 BEANS 24 2028-09-01
+    C2 BEANS 0
+    C2 BEANS 1000000001
+    C2 BEANS 6 2027-02-29
+      C1\tBEANS 024
+    c1 BEANS 1000000000
+    C2 beans 6
+    C3 BEANS 6
+
+    """
+  stdout = """
+    C1 BEANS 24 -> 24 to shelf A1
+    C1 BEANS 24 -> 24 to shelf A1 | already scanned
+    c1 BEANS 1000000000 -> 1000000000 to back room
+    C2 beans 6 -> 6 to back room | WARNING: unknown product, check whether it has to be kept cold
+    C3 BEANS 6 -> 6 to shelf A1
+
+    """
+  stderr = """
+    shelf-or-back-room: line 2: this case was already scanned as C1 BEANS 24
+    shelf-or-back-room: line 3: this case was already scanned as C1 BEANS 24
+    shelf-or-back-room: line 4: the units must be a whole number from 1 to 1,000,000,000
+    shelf-or-back-room: line 5: the units must be a whole number from 1 to 1,000,000,000
+    shelf-or-back-room: line 6: the expiry date must be a real date, written as 2027-03-01
+
+    """
+  expect_night(example, input, CommandResult { exit_code: 1, stdout, stderr })
 }
 
 test "a case is a repeat in joined files that each begin with a byte-order mark" with scenarios {

@@ -144,6 +144,22 @@ test "cold goods are never sent to a named ledge, but can be counted there" with
   expect_night(ledge_store(under_a_ledge, count_rows), input, CommandResult { stdout })
 }
 
+test "cold goods pass a ledge that's named or has their row, even when they're moved"
+    with scenarios {
+  shelf_rows =
+    "DAIRY,home,600,300,420,TOP1\nFREEZER,home,400,300,600,\nTOP1,overhead,600,400,450,\n"
+  count_rows = "DAIRY,MILK,12,4,\nFREEZER,PEAS,24,2,\nTOP1,PEAS,0,,\n"
+  input = "C1 MILK 18\nC2 PEAS 6\ncount DAIRY MILK 24\n"
+  stdout = """
+    C1 MILK 18 -> 12 to shelf DAIRY, 6 to back room chiller
+    C2 PEAS 6 -> 6 to back room freezer
+    count DAIRY MILK 24 -> was 12
+    C1 MILK 18 -> 18 to back room chiller | was 12 to shelf DAIRY, 6 to back room chiller
+
+    """
+  expect_night(ledge_store(shelf_rows, count_rows), input, CommandResult { stdout })
+}
+
 test "count and cancel work on a named ledge" with scenarios {
   input = """
     C1 BEANS 24

@@ -1,6 +1,19 @@
 // Reading the store's files as a run starts.
 import server/scenarios { CommandResult, run_command, write_file }
-import ../main { example, scans, with_store }
+import ../main { example, expect_night, scans, with_store }
+import ../store_files { StoreFiles }
+
+test "a spreadsheet's export is read, whatever the order of its columns" with scenarios {
+  store = StoreFiles {
+    products: "\u{feff}storage,max_stack,name,sku,depth_mm,height_mm,width_mm\r\nambient, 2 ,\"Beans, baked\", BEANS ,75,110,75\r\n",
+    shelves: "depth_mm,height_mm,width_mm,kind,shelf\r\n450,350,1000,home,A1\r\n",
+    counts: "expires,facings,sku,shelf,units\r\n\r\n2028-06-01,4,BEANS,A1,18",
+  }
+
+  expect_night(store, "C1 BEANS 36 2028-05-31\n", CommandResult {
+    stdout: "C1 BEANS 36 2028-05-31 -> 30 to shelf A1, 6 to back room | WARNING: expires before stock on shelf A1 (2028-06-01)\n",
+  })
+}
 
 test "a store that's missing or invalid stops the run before any scan" with scenarios {
   with_store(example, () => {
@@ -14,6 +27,14 @@ test "a store that's missing or invalid stops the run before any scan" with scen
       exit_code: 2,
       stderr: "shelf-or-back-room: counts.csv: there's no shelf B9, on line 9\n",
     }
+  })
+}
+
+test "a row for a product that's a millimetre too tall stops the run" with scenarios {
+  shelves = example.shelves.replace("TOP1,overhead,600,400", "TOP1,overhead,600,329")
+  expect_night(StoreFiles { ..example, shelves }, "C1 BEANS 24\n", CommandResult {
+    exit_code: 2,
+    stderr: "shelf-or-back-room: counts.csv: product COLA is too large for shelf TOP1, on line 6\n",
   })
 }
 
