@@ -96,89 +96,93 @@ test "a count of a row that isn't there is refused" {
   expect night.recount(Recount { shelf, sku, units: 1 }) fails NoRow { .. }
 }
 
-fn night_of(model: Model) -> Night {
+// A night, and the slow model of the same store.
+type Comparison { night: Night, model: Model }
+
+fn Comparison.new(world: World) -> Comparison {
+  model = Model(world)
   (products, shelves, counts) = model.files()
-  Night(StoreFiles { products, shelves, counts }.parse())
+  Comparison { night: Night(StoreFiles { products, shelves, counts }.parse()), model }
 }
 
-test "a case that's cancelled at once changes no later answer" (
-  world: World,
-  pairs: [(Delivery, Delivery); 16],
-) {
-  var model = Model(each(world, world.crowded(), world.under_ledges()))
-  var night = night_of(model)
-  for at, (wrong, right) in pairs {
-    _ = night.told(Delivery { ..wrong, case: at }.line())
-    _ = night.cancel("C{at}")
-    delivery = Delivery { ..right, case: at }
-    expect night.told(delivery.line()) == model.answer(delivery)
+// Takes a step in both. The night has to show what the model does, or refuse it if the model does.
+fn Comparison.expect_same(edit self, step: Step) {
+  if @model.reply(step) is some(lines) {
+    expect @night.told(step.line()) == lines
+    return
   }
+
+  match step {
+    :deliver(_) => expect @night.told(step.line()) fails Conflict { .. }
+    :cancel(_) => expect @night.told(step.line()) fails NoCase { .. }
+    :tally(_) => expect @night.told(step.line()) fails NoRow { .. }
+  }
+}
+
+fn expect_same_as_model(world: World, steps: [Step]) {
+  var comparison = Comparison(world)
+  for step in steps { comparison.expect_same(step) }
+}
+
+// Tries the world as it was drawn, with crowded shelves, and with named ledges.
+fn each_layout(world: World) -> World { each(world, world.crowded(), world.under_ledges()) }
+
+// Gives a delivery a code of its own, so that it needs space.
+fn new_case(delivery: Delivery, at: Int) -> Step { :deliver(Delivery { ..delivery, case: at }) }
+
+test "a night whose cases are all scanned twice matches the model" (
+  world: World,
+  deliveries: [Delivery; 24],
+) {
+  steps = deliveries[..].map(delivery => Step.deliver(delivery))
+  expect_same_as_model(world, steps + steps)
+}
+
+test "a night where four products compete for each shelf matches the model" (
+  world: World,
+  deliveries: [Delivery; 24],
+) {
+  steps = List.filled_by(deliveries.size, at => new_case(deliveries[at], at))
+  expect_same_as_model(world.crowded(), steps + steps)
 }
 
 test "a night with cancelled cases matches the model" (
   world: World,
-  steps: [(Delivery, Bool); 32],
+  pairs: [(Delivery, Bool); 32],
 ) {
-  var model = Model(each(world, world.crowded(), world.under_ledges()))
-  var night = night_of(model)
-  for (drawn, is_cancel) in steps {
-    delivery = Delivery { ..drawn, case: drawn.case % 8 }
-    if is_cancel {
-      expect (night.told("cancel C{delivery.case}") catch _ { none }) == model.cancel(delivery.case)
-    } else {
-      expect (night.told(delivery.line()) catch _ { none }) == model.answer(delivery)
-    }
-  }
+  steps = pairs[..].map(((delivery, is_cancel)) => {
+    if is_cancel { Step.cancel(delivery.case) } else { Step.deliver(delivery) }
+  })
+
+  expect_same_as_model(each_layout(world), steps.map(step => step.among(8)))
 }
 
-test "a night with counts matches the model" (world: World, steps: [(Delivery, Tally); 24]) {
-  var model = Model(each(world, world.crowded(), world.under_ledges()))
-  var night = night_of(model)
-  for at, (drawn, tally) in steps {
-    delivery = Delivery { ..drawn, case: at }
-    expect night.told(delivery.line()) == model.answer(delivery)
-    expect (night.told(tally.line()) catch _ { none }) == model.recount(tally)
-  }
+test "a night with counts matches the model" (world: World, pairs: [(Delivery, Tally); 24]) {
+  var steps = List<Step>()
+  for at, (delivery, tally) in pairs { steps.extend([new_case(delivery, at), :tally(tally)]) }
+
+  expect_same_as_model(each_layout(world), steps)
 }
 
 test "a night with both corrections matches the model" (
   world: World,
   pairs: [(Delivery, Step); 32],
 ) {
-  var model = Model(each(world, world.crowded(), world.under_ledges()))
-  var night = night_of(model)
   steps = pairs.flat_map(((delivery, other)) => [Step.deliver(delivery).among(24), other.among(24)])
 
   // The second time, many scans are repeats of cases that have been moved.
-  for step in steps + steps {
-    expect (night.told(step.line()) catch _ { none }) == model.reply(step)
-  }
+  expect_same_as_model(each_layout(world), steps + steps)
 }
 
-// Every case is scanned twice.
-fn expect_same_as_model(world: World, deliveries: [Delivery]) {
-  var model = Model(world)
-  var night = night_of(model)
-  for _ in 0..2 {
-    for delivery in deliveries {
-      if model.answer(delivery) is some(line) {
-        expect night.told(delivery.line()) == line
-      } else {
-        expect night.told(delivery.line()) fails Conflict { .. }
-      }
-    }
-  }
-}
-
-test "a whole night matches the model" (world: World, deliveries: [Delivery; 24]) {
-  expect_same_as_model(world, deliveries)
-}
-
-test "so does one where four products compete for each shelf" (
+test "a case that's cancelled at once changes no later answer" (
   world: World,
-  deliveries: [Delivery; 24],
+  pairs: [(Delivery, Delivery); 16],
 ) {
-  // Each gets a code of its own, so that they all need space.
-  cases = List.filled_by(deliveries.size, at => Delivery { ..deliveries[at], case: at })
-  expect_same_as_model(world.crowded(), cases)
+  var comparison = Comparison(each_layout(world))
+  for at, (wrong, right) in pairs {
+    // The model never hears of the wrong one.
+    _ = comparison.night.told(new_case(wrong, at).line())
+    _ = comparison.night.cancel("C{at}")
+    comparison.expect_same(new_case(right, at))
+  }
 }
