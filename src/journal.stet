@@ -78,9 +78,9 @@ pub fn Journal.reply(edit self, edit night: Night, request: Request) -> Reply {
   // there has been a correction to it.
   claim night.follows(old night)
   claim if succeeds
-      and result is :scanned(answer)
-      and (old night).cases.get(answer.case.scan.case) is some(first) {
-    (answer.is_repeat and answer.case == first) or night.has_corrected(first.scan.case, old night)
+      and result is :scanned(scanned)
+      and (old night).cases.get(scanned.case.scan.case) is some(first) {
+    (scanned.is_repeat and scanned.case == first) or night.has_corrected(first.scan.case, old night)
   }
 
   // A new case or a correction is recorded, and all that was read or added is synced.

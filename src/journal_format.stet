@@ -39,7 +39,7 @@ pub fn record(change: Change) -> Text {
   // A correction's lines are only hashed. Its record then stays short enough to be dropped after a
   // crash, however many cases it moves.
   outcome = match change.reply {
-    :scanned(answer) => answer.case.instruction.text()
+    :scanned(scanned) => scanned.case.instruction.text()
     :cancelled(_) | :counted(_) => codec.hex(sha256.sha256(change.reply.text()))
   }
 

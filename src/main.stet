@@ -15,9 +15,9 @@ import ./store_files { Invalid, StoreFiles }
 
 const program = "shelf-or-back-room"
 
-// Nothing is shown but the answer to the latest line, and no file is written but by the journal.
+// Nothing is shown but the reply to the latest line, and no file is written but by the journal.
 claim before io.write_stdout(shown) {
-  last answer_line returned some(answer) and shown == "{answer.text()}\n".bytes
+  last reply_to_line returned some(reply) and shown == "{reply.text()}\n".bytes
 }
 
 claim never uses Stdout except [io.write_stdout, cli.read, cli.report]
@@ -56,16 +56,16 @@ fn warn_if_overfull(name: Str, shelf: Shelf) {
 }
 
 // Returns none if the line is refused, after saying why.
-fn answer_line(line: [u8], number: Int, edit night: Night, edit journal: Journal?) -> Reply? {
+fn reply_to_line(line: [u8], number: Int, edit night: Night, edit journal: Journal?) -> Reply? {
   proved require journal is not some(kept) or kept.is_for(night)
   claim journal is not some(kept) or kept.is_for(night)
   claim night.follows(old night) and (journal is none) == (old journal is none)
-  claim if succeeds and result is some(answer) {
-    Request.parse(line) returns asked and answer.request() == asked and night.bears_out(answer)
+  claim if succeeds and result is some(reply) {
+    Request.parse(line) returns asked and reply.request() == asked and night.bears_out(reply)
   }
 
-  claim if succeeds and result is some(answer) and journal is not none {
-    last Journal.reply returned given and given == answer
+  claim if succeeds and result is some(reply) and journal is not none {
+    last Journal.reply returned given and given == reply
   }
 
   // A line is refused only if it can't be read, or the night refuses it.
@@ -95,10 +95,10 @@ fn answer_line(line: [u8], number: Int, edit night: Night, edit journal: Journal
 }
 
 fn run(options: Options) -> Outcome {
-  // There's one night, and if a journal was asked for, it gives every answer.
+  // There's one night, and if a journal was asked for, it gives every reply.
   claim Night.new.calls.size <= 1
-  claim before answer_line(_, _, _, given) { (given is none) == (options.journal is none) }
-  claim before answer_line(_, _, _, _) { answer_line never failed }
+  claim before reply_to_line(_, _, _, given) { (given is none) == (options.journal is none) }
+  claim before reply_to_line(_, _, _, _) { reply_to_line never failed }
 
   files = read_store_files(options.store.path())
   var night = Night(files.parse()), journal: Journal? = none
@@ -113,12 +113,12 @@ fn run(options: Options) -> Outcome {
     line_number += 1
     if is_blank(line) { return }
 
-    if answer_line(line, line_number, edit night, edit journal) is some(answer) {
-      if answer is :counted(report) {
-        warn_if_overfull(report.count.shelf, night.store.shelf(report.count.shelf))
+    if reply_to_line(line, line_number, edit night, edit journal) is some(reply) {
+      if reply is :counted(counted) {
+        warn_if_overfull(counted.count.shelf, night.store.shelf(counted.count.shelf))
       }
 
-      io.write_stdout("{answer.text()}\n")
+      io.write_stdout("{reply.text()}\n")
     } else {
       outcome = :some_refused
     }

@@ -5,9 +5,9 @@ import ./case {
   warning_stands, withdraw_all,
 }
 import ./instruction { units_to }
-import ./request { Recount, Request }
+import ./request { CountRequest, Request }
 import ./scan { Scan }
-import ./shelf { Arrival, Counted, Shelf, Slot }
+import ./shelf { Arrival, CountedUnits, Shelf, Slot }
 import ./store { Store }
 
 pub type Night {
@@ -68,26 +68,27 @@ pub spec fn Night.has_corrected(self, code: Str, since: Night) -> Bool {
   }
 }
 
-pub data Answer { case: Case, is_repeat: Bool }
+// A scan's case, and whether it stood already.
+pub data ScanReply { case: Case, is_repeat: Bool }
 
 // A count, the one that it replaced, and the cases that it moved, oldest first.
-pub data Recounted { count: Recount, was: Counted, moved: List<Case> }
+pub data CountReply { count: CountRequest, was: CountedUnits, moved: List<Case> }
 
 // What's shown for one line.
-pub type Reply = scanned(Answer) | cancelled(Case) | counted(Recounted)
+pub type Reply = scanned(ScanReply) | cancelled(Case) | counted(CountReply)
 
 spec fn Reply.counts(self, shelf: Str, sku: Str, units: Int) -> Bool {
-  self is :counted(report)
-    and report.count.shelf == shelf
-    and report.count.sku == sku
-    and report.count.units == units
+  self is :counted(counted)
+    and counted.count.shelf == shelf
+    and counted.count.sku == sku
+    and counted.count.units == units
 }
 
 spec fn Reply.corrects(self, code: Str) -> Bool {
   match self {
     :scanned(_) => false
     :cancelled(case) => case.scan.case == code
-    :counted(report) => any case in report.moved { case.scan.case == code }
+    :counted(counted) => any case in counted.moved { case.scan.case == code }
   }
 }
 
@@ -107,11 +108,11 @@ pub fn Night.new(take store: Store) -> Night {
   Night { opening: proof_only(store), store }
 }
 
-fn Night.answer(edit self, scan: Scan) -> Answer {
+fn Night.scan(edit self, scan: Scan) -> ScanReply {
   // Only a scan that contradicts an earlier one is refused.
   claim fails == ((old @cases).get(scan.case) is some(first) and first.scan != scan)
 
-  // The answer is the one that's on record for this scan.
+  // The case is the one that's on record for this scan.
   claim if succeeds {
     result.case.scan == scan and @cases.get(scan.case) == result.case
   }
@@ -167,7 +168,7 @@ fn Night.answer(edit self, scan: Scan) -> Answer {
 
   if @cases.get(scan.case) is some(first) {
     if first.scan != scan { fail Conflict { first: first.scan } }
-    return Answer { case: first, is_repeat: true }
+    return ScanReply { case: first, is_repeat: true }
   }
 
   proof stops_are_out(@store)
@@ -184,9 +185,9 @@ fn Night.answer(edit self, scan: Scan) -> Answer {
 
   prove every code, earlier in old @cases { @cases.get(code) == earlier }
   prove @cases.get(scan.case) == case
-  answer = Answer { case, is_repeat: false }
-  @history = proof_only(@history + [Change { reply: :scanned(answer), corrections: @corrections }])
-  answer
+  scanned = ScanReply { case, is_repeat: false }
+  @history = proof_only(@history + [Change { reply: :scanned(scanned), corrections: @corrections }])
+  scanned
 }
 
 // Returns the case as it stood.
@@ -223,11 +224,11 @@ pub fn Night.scan_and_cancel(edit self, scan: Scan) {
   claim @store.has_same_counts(old @store)
   claim every arrival: Arrival { @store.keeps_the_same(old @store, arrival) }
 
-  _ = @answer(scan)
+  _ = @scan(scan)
   _ = @cancel(scan.case)
 }
 
-fn Night.recount(edit self, count: Recount) -> Recounted {
+fn Night.count(edit self, count: CountRequest) -> CountReply {
   claim succeeds
     == ((old @store).shelves.get(count.shelf) is some(listed) and listed.slots.has(count.sku))
   claim if fails { identical(self, old self) }
@@ -271,13 +272,13 @@ fn Night.recount(edit self, count: Recount) -> Recounted {
   }
 
   (was, displaced) = @store.recount(count)
-  spec counted = @store
+  spec after_count = @store
   prove every arrival in displaced { (old @store).knows(arrival) }
   withdrawn = cases_of(displaced, @cases, @codes)
   prove every case in withdrawn { is_expected(case, old @store) }
   withdraw_all(edit @store, withdrawn)
   moved = place_again(edit @store, withdrawn)
-  prove @store.has_same_counts(counted)
+  prove @store.has_same_counts(after_count)
   prove every arrival: Arrival {
     displaced.has(arrival) or @store.keeps_the_same(old @store, arrival)
   }
@@ -304,17 +305,17 @@ fn Night.recount(edit self, count: Recount) -> Recounted {
     @cases.get(code) is some(after) and after.arrival == before.arrival
   }
 
-  report = Recounted { count, was, moved }
+  counted = CountReply { count, was, moved }
   prove every code, case in old @cases {
-    @cases.get(code) == case or Reply.counted(report).corrects(code)
+    @cases.get(code) == case or Reply.counted(counted).corrects(code)
   }
 
   @corrections += 1
-  spec change = Change { reply: :counted(report), corrections: @corrections }
+  spec change = Change { reply: :counted(counted), corrections: @corrections }
   @history = proof_only(@history + [change])
   prove @history.has(change)
     and every code, case in old @cases { @cases.get(code) == case or change.reply.corrects(code) }
-  report
+  counted
 }
 
 fn cases_of(arrivals: [Arrival], cases: Map<Text, Case>, codes: [Text]) -> List<Case> {
@@ -353,14 +354,14 @@ fn update(edit cases: Map<Text, Case>, moved: [Case]) {
 pub fn Night.reply(edit self, request: Request) -> Reply {
   // It's the reply of the method for that kind of request, and only they refuse one.
   claim if fails {
-    Night.answer failed _ or Night.cancel failed _ or Night.recount failed _
+    Night.scan failed _ or Night.cancel failed _ or Night.count failed _
   }
 
   claim if succeeds {
     match result {
-      :scanned(answer) => last Night.answer returned given and given == answer
+      :scanned(scanned) => last Night.scan returned given and given == scanned
       :cancelled(case) => last Night.cancel returned given and given == case
-      :counted(report) => last Night.recount returned given and given == report
+      :counted(counted) => last Night.count returned given and given == counted
     }
   }
 
@@ -375,20 +376,20 @@ pub fn Night.reply(edit self, request: Request) -> Reply {
   }
 
   match request {
-    :scan(scan) => :scanned(@answer(scan))
+    :scan(scan) => :scanned(@scan(scan))
     :cancel(code) => :cancelled(@cancel(code))
-    :count(count) => :counted(@recount(count))
+    :count(count) => :counted(@count(count))
   }
 }
 
 // Whether a reply is true of the night as it now stands.
 pub spec fn Night.bears_out(self, reply: Reply) -> Bool {
   match reply {
-    :scanned(answer) => @cases.get(answer.case.scan.case) == answer.case
-      and is_safe(answer.case, @store)
-      and (answer.is_repeat or is_rightly_warned(answer.case, @store))
+    :scanned(scanned) => @cases.get(scanned.case.scan.case) == scanned.case
+      and is_safe(scanned.case, @store)
+      and (scanned.is_repeat or is_rightly_warned(scanned.case, @store))
     :cancelled(case) => not @cases.has(case.scan.case)
-    :counted(report) => every case in report.moved {
+    :counted(counted) => every case in counted.moved {
       @cases.get(case.scan.case) == case and is_safe(case, @store)
     }
   }
@@ -396,29 +397,29 @@ pub spec fn Night.bears_out(self, reply: Reply) -> Bool {
 
 pub fn Reply.request(self) -> Request {
   match self {
-    :scanned(answer) => :scan(answer.case.scan)
+    :scanned(scanned) => :scan(scanned.case.scan)
     :cancelled(case) => :cancel(case.scan.case)
-    :counted(report) => :count(report.count)
+    :counted(counted) => :count(counted.count)
   }
 }
 
-pub fn Reply.is_repeat(self) -> Bool { self is :scanned(answer) and answer.is_repeat }
+pub fn Reply.is_repeat(self) -> Bool { self is :scanned(scanned) and scanned.is_repeat }
 
-fn Recounted.text(self) -> Text {
+fn CountReply.text(self) -> Text {
   var text = "{@count.text()} -> was {@was}"
   for case in @moved { text.add("\n{case.text()}") }
   text
 }
 
 // A repeat is marked, so that nobody takes it for a second case.
-fn Answer.text(self) -> Text {
+fn ScanReply.text(self) -> Text {
   if @is_repeat { "{@case.text()} | already scanned" } else { @case.text() }
 }
 
 pub fn Reply.text(self) -> Text {
   match self {
-    :scanned(answer) => answer.text()
+    :scanned(scanned) => scanned.text()
     :cancelled(case) => "{case.scan.text()} -> cancelled | was {case.instruction.destinations()}"
-    :counted(report) => report.text()
+    :counted(counted) => counted.text()
   }
 }

@@ -1,7 +1,7 @@
 import unicode
 import ./model { Delivery, Model, Step, Tally, World }
 import ./product { Dimensions, Product }
-import ./store { Count, NoRow }
+import ./store { NoRow }
 import ./store_files { StoreFiles }
 
 // The store has one shelf, S, with room for 10 units of P.
@@ -10,7 +10,7 @@ fn quiet_night() -> Night {
   var store = Store()
   store.add_product("P", Product { unit })
   store.add_shelf("S", :home, Dimensions { ..unit, width: 1000 })
-  store.add_count(Count { shelf: "S", sku: "P", units: 0 })
+  store.add_row("S", "P", 0)
   Night(store)
 }
 
@@ -34,7 +34,7 @@ test "no character that can't be seen makes a repeat claim more space" {
     if not char.is_space() and not unicode.is_default_ignorable(char) { continue }
     for at in 0..=line.size {
       scan = Scan.parse("{line[..at]}{char}{line[at..]}") catch _ { continue }
-      expect night.answer(scan).is_repeat
+      expect night.scan(scan).is_repeat
     }
   }
 }
@@ -93,7 +93,7 @@ test "a case that's moved keeps its age, and one that's scanned afresh doesn't" 
 test "a count of a row that isn't there is refused" {
   (shelf, sku) = each(("S", "Q"), ("T", "P"))
   var night = quiet_night()
-  expect night.recount(Recount { shelf, sku, units: 1 }) fails NoRow { .. }
+  expect night.count(CountRequest { shelf, sku, units: 1 }) fails NoRow { .. }
 }
 
 // A night, and the slow model of the same store.

@@ -1,7 +1,7 @@
 test "a correction is known by its first word, however it's spaced" {
   expect Request.parse("\u{feff} cancel\tC1\r") == :cancel("C1")
   expect Request.parse("count  A1 BEANS 00")
-    == :count(Recount { shelf: "A1", sku: "BEANS", units: 0 })
+    == :count(CountRequest { shelf: "A1", sku: "BEANS", units: 0 })
   expect Request.parse("count A1 MILK 1000000000 2027-01-20").text()
     == "count A1 MILK 1000000000 2027-01-20"
   expect Request.parse(each("Cancel BEANS 6", "counts BEANS 6", "C1 cancel 6")) is :scan(_)
@@ -24,7 +24,10 @@ test "a correction that can't be read says why" {
   expect Request.parse("count A1 P 1 2027-02-30") fails :bad_date
 }
 
-test "a correction reads back from its text, and never as a scan" (code: Code, count: Recount) {
+test "a correction reads back from its text, and never as a scan" (
+  code: Code,
+  count: CountRequest,
+) {
   request = each(Request.cancel(code), Request.count(count))
   expect Request.parse(request.text()) == request
   expect Scan.parse(request.text()) fails _

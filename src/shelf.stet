@@ -13,7 +13,7 @@ pub table Kind | label: Str | is_sales_floor: Bool {
   overhead     | "ledge"    | false
 }
 
-pub type Counted = Int where 0 <= it <= 1_000_000_000
+pub type CountedUnits = Int where 0 <= it <= 1_000_000_000
 pub type Units = Int where 0 <= it <= 1_000_000_000_000_000_000
 type LaneUnits = Int where 1 <= it <= 1_000_000_000_000
 
@@ -25,7 +25,7 @@ pub data Slot {
   product: Product,
   per_lane: LaneUnits,
   facings: Quantity?,  // The lanes that are kept for it. With none, it may use any free width.
-  counted: Counted,
+  counted: CountedUnits,
   expires: Date?,  // The latest date among the counted units.
   units: Units,    // What was counted, and what the standing cases add.
 }
@@ -56,9 +56,10 @@ pub type Shelf {
     if @kind == :overhead and slot.product.storage != :ambient { slot.units == slot.counted }
   }
 
-pub table Refusal | message: Str {
-  listed_twice    | "is listed twice for"
-  too_large       | "is too large for"
+// Why a product can't be given a slot.
+pub table SlotMistake | message: Str {
+  listed_twice        | "is listed twice for"
+  too_large           | "is too large for"
 }
 
 spec fn units_promised(promises: [Entry<Arrival, Promise>], sku: Str) -> Int {
@@ -161,7 +162,7 @@ pub spec fn Shelf.has_new_slot(
   sku: Str,
   product: Product,
   facings: Quantity?,
-  counted: Counted,
+  counted: CountedUnits,
   expires: Date?,
 ) -> Bool {
   slot = @slots.get(sku) else return false
@@ -208,7 +209,7 @@ pub fn Shelf.add_slot(
   sku: Str,
   product: Product,
   facings: Quantity?,
-  counted: Counted,
+  counted: CountedUnits,
   expires: Date? = none,
 ) {
   claim fails == ((old @slots).has(sku) or not is_within(product.unit, @inside))
@@ -217,8 +218,8 @@ pub fn Shelf.add_slot(
     @has_new_slot(old self, sku, product, facings, counted, expires)
   }
 
-  if @slots.has(sku) { fail Refusal.listed_twice }
-  if not @is_large_enough(product) { fail Refusal.too_large }
+  if @slots.has(sku) { fail SlotMistake.listed_twice }
+  if not @is_large_enough(product) { fail SlotMistake.too_large }
 
   layers = min(@inside.height / product.unit.height, product.max_stack)
   per_lane = (@inside.depth / product.unit.depth) * layers
@@ -296,7 +297,7 @@ pub fn Shelf.release(edit self, arrival: Arrival) {
 
 // Replaces a product's count, and its date if there's a new one. Drops the promises that no longer
 // fit, and returns their cases, oldest first.
-pub fn Shelf.recount(edit self, sku: Str, counted: Counted, expires: Date?) -> List<Arrival> {
+pub fn Shelf.recount(edit self, sku: Str, counted: CountedUnits, expires: Date?) -> List<Arrival> {
   proved require @slots.has(sku)
   claim @has_new_count(old self, sku, counted, expires)
   claim @has_dropped(old self, result)

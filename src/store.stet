@@ -3,9 +3,9 @@ import time { Date }
 import ./expiry { DatesOut }
 import ./instruction { Batch, Instruction, Stop, units_to }
 import ./product { Dimensions, Product, Quantity }
-import ./request { Recount }
+import ./request { CountRequest }
 import ./scan { Scan }
-import ./shelf { Arrival, Counted, Kind, Shelf, Units, is_within }
+import ./shelf { Arrival, CountedUnits, Kind, Shelf, Units, is_within }
 
 pub type Store {
   pub readonly products: Map<Text, Product> = Map(),
@@ -38,15 +38,6 @@ spec fn are_distinct(names: [Text]) -> Bool {
   every later in 0..names.size {
     every earlier in 0..later { names[earlier] != names[later] }
   }
-}
-
-// How much of a product a shelf holds before the night's deliveries.
-pub data Count {
-  shelf: Text,
-  sku: Text,
-  units: Counted,
-  facings: Quantity? = none,
-  expires: Date? = none,
 }
 
 // Something that the store was told, and that contradicts the rest.
@@ -115,35 +106,42 @@ pub fn Store.name_ledge(edit self, name: Str, ledge: Str) {
   @ledges[name] = ledge
 }
 
-pub fn Store.add_count(edit self, count: Count) {
-  // A count is accepted unless it contradicts the rest.
+// Adds a row of the counts: how much of a product a place holds before the night's deliveries.
+pub fn Store.add_row(
+  edit self,
+  name: Str,
+  sku: Str,
+  counted: CountedUnits,
+  facings: Quantity? = none,
+  expires: Date? = none,
+) {
+  // A row is accepted unless it contradicts the rest.
   claim succeeds
-    == (@products.get(count.sku) is some(listed)
-      and (old @shelves).get(count.shelf) is some(before)
-      and not before.slots.has(count.sku)
+    == (@products.get(sku) is some(listed)
+      and (old @shelves).get(name) is some(before)
+      and not before.slots.has(sku)
       and is_within(listed.unit, before.inside))
 
   claim if fails { identical(self, old self) }
 
   // The product's slot begins with the count, the date and the facings that were given.
   claim if succeeds {
-    @products.get(count.sku) is some(listed)
-      and (old @shelves).get(count.shelf) is some(before)
-      and @shelves.get(count.shelf) is some(after)
-      and after.has_new_slot(before, count.sku, listed, count.facings, count.units, count.expires)
+    @products.get(sku) is some(listed)
+      and (old @shelves).get(name) is some(before)
+      and @shelves.get(name) is some(after)
+      and after.has_new_slot(before, sku, listed, facings, counted, expires)
   }
 
-  claim @has_same_shelves_except(old self, count.shelf) and identical(@products, old @products)
+  claim @has_same_shelves_except(old self, name) and identical(@products, old @products)
   claim identical(@dates_out, old @dates_out) and identical(@ledges, old @ledges)
 
-  product = @products.get(count.sku) else fail Mistake { message: "there's no product {count.sku}" }
-  edit shelf = @shelves.get(count.shelf)
-    else fail Mistake { message: "there's no shelf {count.shelf}" }
-  shelf.add_slot(count.sku, product, count.facings, count.units, count.expires) catch refusal {
-    fail Mistake { message: "product {count.sku} {refusal.message} shelf {count.shelf}" }
+  product = @products.get(sku) else fail Mistake { message: "there's no product {sku}" }
+  edit shelf = @shelves.get(name) else fail Mistake { message: "there's no shelf {name}" }
+  shelf.add_slot(sku, product, facings, counted, expires) catch mistake {
+    fail Mistake { message: "product {sku} {mistake.message} shelf {name}" }
   }
 
-  @shelves_by_sku.get_or_insert(count.sku, []).push(count.shelf)
+  @shelves_by_sku.get_or_insert(sku, []).push(name)
 }
 
 // Whether this ledge is named above one of the product's shelves, and is large enough for it.
@@ -223,7 +221,7 @@ fn Store.open_ledges_for(edit self, sku: Str) {
     above = @shelf(ledge)
     if above.slots.has(sku) or not above.is_large_enough(product) { continue }
 
-    @add_count(Count { shelf: ledge, sku, units: 0 }) catch _ { panic("nothing contradicts it") }
+    @add_row(ledge, sku, 0) catch _ { panic("nothing contradicts it") }
   }
 }
 
@@ -589,7 +587,7 @@ pub fn Store.withdraw(edit self, scan: Scan, arrival: Arrival, stops: [Stop]) {
 
 // Returns the count that's replaced, and the cases that the place no longer has room for, oldest
 // first. Those keep their other stops and their dates until they're withdrawn.
-pub fn Store.recount(edit self, count: Recount) -> (Counted, List<Arrival>) {
+pub fn Store.recount(edit self, count: CountRequest) -> (CountedUnits, List<Arrival>) {
   claim succeeds
     == ((old @shelves).get(count.shelf) is some(listed) and listed.slots.has(count.sku))
   claim if fails { identical(self, old self) }

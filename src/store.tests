@@ -8,7 +8,7 @@ fn store_of(shelves: [(Str, Kind, Int, Int)], storage: Storage = :ambient) -> St
   store.add_product("P", Product { unit: cube, storage })
   for (name, kind, capacity, units) in shelves {
     store.add_shelf(name, kind, Dimensions { ..cube, width: capacity * 100 })
-    store.add_count(Count { shelf: name, sku: "P", units })
+    store.add_row(name, "P", units)
   }
 
   store
@@ -65,10 +65,10 @@ test "a product with no shelf goes to the back room, with a warning if it's unkn
 }
 
 // A store whose only place for P has room for 20 units, with a count that expires on 10 March.
-fn dated_store(kind: Kind, units: Counted) -> Store {
+fn dated_store(kind: Kind, units: CountedUnits) -> Store {
   var store = store_of([])
   store.add_shelf("S", kind, Dimensions { ..cube, width: 2000 })
-  store.add_count(Count { shelf: "S", sku: "P", units, expires: Date.of(2027, 3, 10) })
+  store.add_row("S", "P", units, expires: Date.of(2027, 3, 10))
   store
 }
 

@@ -2,8 +2,8 @@
 import csv { Csv }
 import time { Date }
 import ./product { Code, Dimensions, Length, Product, Quantity, Storage }
-import ./shelf { Counted, Kind }
-import ./store { Count, Mistake, Store }
+import ./shelf { CountedUnits, Kind }
+import ./store { Mistake, Store }
 
 // What each file holds.
 pub data StoreFiles { products: Text, shelves: Text, counts: Text }
@@ -32,7 +32,7 @@ data ShelfRow {
   ledge: Text?,  // It's any text, so that a bad one is refused with its shelf's name.
 }
 
-data CountRow { shelf: Code, sku: Code, units: Counted, facings: Quantity?, expires: Date? }
+data CountRow { shelf: Code, sku: Code, units: CountedUnits, facings: Quantity?, expires: Date? }
 
 ProductRow is Csv
 ShelfRow is Csv
@@ -129,8 +129,7 @@ pub fn StoreFiles.parse(self) -> Store {
   each_row<CountRow>("counts.csv", @counts, row => {
     invariant store.has_no_cases()
 
-    CountRow { shelf, sku, units, facings, expires } = row
-    store.add_count(Count { shelf, sku, units, facings, expires })
+    store.add_row(row.shelf, row.sku, row.units, row.facings, row.expires)
   })
 
   store.open_ledges()
