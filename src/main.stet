@@ -6,9 +6,9 @@ import io
 import system
 import ./journal { Journal }
 import ./journal_format { Unusable }
+import ./line { Unreadable, is_blank }
 import ./night { Conflict, Night, NoCase, Reply }
 import ./request { Request }
-import ./scan { Unreadable, is_blank }
 import ./shelf { Shelf }
 import ./store { NoRow }
 import ./store_files { Invalid, StoreFiles }

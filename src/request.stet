@@ -1,7 +1,8 @@
 // A line of input: a scan, `cancel CASE` or `count SHELF SKU UNITS [EXPIRES]`.
 import time { Date }
+import ./line { Fields, Unreadable, words_of }
 import ./product { Code }
-import ./scan { Scan, Unreadable, words_of }
+import ./scan { Scan }
 import ./shelf { CountedUnits }
 
 // With no date, the row keeps the one that it has.
@@ -20,15 +21,8 @@ pub fn Request.parse(line: [u8]) -> Request {
 }
 
 fn CountRequest.of_words(words: [Str]) -> CountRequest {
-  if not 3 <= words.size <= 4 { fail Unreadable.wrong_count }
-
-  shelf = Code.of(words[0]) else fail Unreadable.bad_code
-  sku = Code.of(words[1]) else fail Unreadable.bad_code
-  number = words[2].parse_digits(10) else fail Unreadable.bad_count
-  units = CountedUnits.of(number) else fail Unreadable.bad_count
-  date = words.get(3) else return CountRequest { shelf, sku, units }
-  expires = Date.parse(date) else fail Unreadable.bad_date
-  CountRequest { shelf, sku, units, expires }
+  Fields { code, sku, units, expires } = take Fields.read(words, :count)
+  CountRequest { shelf: code, sku, units, expires }
 }
 
 pub fn CountRequest.text(self) -> Text {
