@@ -229,8 +229,7 @@ pub fn Night.scan_and_cancel(edit self, scan: Scan) {
 }
 
 fn Night.count(edit self, count: CountRequest) -> CountReply {
-  claim succeeds
-    == ((old @store).shelves.get(count.shelf) is some(listed) and listed.slots.has(count.sku))
+  claim succeeds == (old @store).has_slot(count.shelf, count.sku)
   claim if fails { identical(self, old self) }
 
   // The row has its new count, and no other row changes.

@@ -24,8 +24,7 @@ pub type Store {
   }
   // A case is offered only to shelves that have a slot for it, and to each of them once.
   claim every sku, names in @shelves_by_sku {
-    are_distinct(names)
-      and every name in names { @shelves.get(name) is some(shelf) and shelf.slots.has(sku) }
+    are_distinct(names) and every name in names { @has_slot(name, sku) }
   }
   // Only a home shelf or a display has a ledge above it, and that's a listed ledge.
   claim every name, ledge in @ledges {
@@ -119,7 +118,7 @@ pub fn Store.add_row(
   claim succeeds
     == (@products.get(sku) is some(listed)
       and (old @shelves).get(name) is some(before)
-      and not before.slots.has(sku)
+      and not (old self).has_slot(name, sku)
       and is_within(listed.unit, before.inside))
 
   claim if fails { identical(self, old self) }
@@ -168,7 +167,7 @@ spec fn Store.has_only_opened_ledges(self, before: Store) -> Bool {
         and identical(shelf.promises, was.promises)
         and every sku: Text {
           shelf.slots.get(sku) == was.slots.get(sku)
-            or (not was.slots.has(sku)
+            or (not before.has_slot(name, sku)
               and before.offers_ledge(name, sku)
               and shelf.slots.get(sku) is some(slot)
               and slot.counted == 0
@@ -217,7 +216,7 @@ fn Store.open_ledges_for(edit self, sku: Str) {
     }
 
     ledge = @ledges.get(name) else continue
-    product = @products.get(sku) else panic("a count's product exists")
+    product = @products.get(sku) else panic("a product with a slot is listed")
     above = @shelf(ledge)
     if above.slots.has(sku) or not above.is_large_enough(product) { continue }
 
@@ -225,15 +224,16 @@ fn Store.open_ledges_for(edit self, sku: Str) {
   }
 }
 
+// Returns a home shelf, a display or a ledge that's known to be listed.
 pub fn Store.shelf(self, name: Str) -> read Shelf {
-  @shelves.get(name) else panic("a count's shelf exists")
+  @shelves.get(name) else panic("only a listed place is looked up")
 }
 
 // Returns a product's shelves in the order that a case is offered to them.
 fn Store.route(self, sku: Str) -> List<Text> {
   claim are_distinct(result)
-  claim every name, shelf in @shelves {
-    if shelf.slots.has(sku) { result.has(name) }
+  claim every name: Text {
+    if @has_slot(name, sku) { result.has(name) }
   }
 
   claim every name in result { @has_slot(name, sku) }
@@ -276,7 +276,7 @@ fn share_for(shelf: Shelf, scan: Scan, left: Size) -> Size {
 pub spec fn Store.has_counted(self, sku: Str, batch: Batch) -> Bool {
   @shelves.get(batch.shelf) is some(shelf)
     and shelf.kind == batch.kind
-    and shelf.kind != :overhead
+    and not @is_ledge(batch.shelf)
     and shelf.slots.get(sku) is some(slot)
     and slot.counted > 0
     and slot.expires == batch.expires
@@ -318,7 +318,7 @@ fn Store.latest_counted(self, sku: Str) -> Batch? {
     shelf = @shelf(name)
     if not shelf.kind.is_sales_floor { continue }
 
-    slot = shelf.slots.get(sku) else panic("a count's slot exists")
+    slot = shelf.slots.get(sku) else panic("a product has a slot in each of its places")
     if slot.counted > 0 and slot.expires is some(expires) and outlasts(expires, latest) {
       latest = Batch { kind: shelf.kind, shelf: name, expires }
     }
@@ -397,8 +397,7 @@ pub spec fn Store.has_room_for_all(self) -> Bool {
 
 // Whether any ledge could take this many units of the product, all together.
 pub spec fn Store.has_ledge_for(self, sku: Str, units: Int) -> Bool {
-  units > 0
-    and any _, shelf in @shelves { shelf.kind == :overhead and shelf.could_take(sku, units) }
+  units > 0 and any name, shelf in @shelves { @is_ledge(name) and shelf.could_take(sku, units) }
 }
 
 // Decides where a case goes, and claims that space.
@@ -533,10 +532,10 @@ fn Store.share_out(edit self, scan: Scan, arrival: Arrival) -> (List<Stop>, Size
     }
 
     invariant left == 0 or every key, before in old @shelves {
-      if before.kind == :overhead and before.could_take(scan.sku, left) { route[at..].has(key) }
+      if (old self).is_ledge(key) and before.could_take(scan.sku, left) { route[at..].has(key) }
     }
 
-    edit shelf = @shelves.get(name) else panic("a count's shelf exists")
+    edit shelf = @shelves.get(name) else panic("a place on a route is listed")
     units = share_for(shelf, scan, left)
     if units == 0 { continue }
 
@@ -588,8 +587,7 @@ pub fn Store.withdraw(edit self, scan: Scan, arrival: Arrival, stops: [Stop]) {
 // Returns the count that's replaced, and the cases that the place no longer has room for, oldest
 // first. Those keep their other stops and their dates until they're withdrawn.
 pub fn Store.recount(edit self, count: CountRequest) -> (CountedUnits, List<Arrival>) {
-  claim succeeds
-    == ((old @shelves).get(count.shelf) is some(listed) and listed.slots.has(count.sku))
+  claim succeeds == (old self).has_slot(count.shelf, count.sku)
   claim if fails { identical(self, old self) }
   claim if succeeds {
     (old @shelves).get(count.shelf) is some(before)
