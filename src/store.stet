@@ -1,5 +1,5 @@
 // The store's products and shelves, and the choice of where a case goes.
-part store/terms
+part store/building, store/ledges, store/terms
 
 import time { Date }
 import ./expiry { DatesOut }
@@ -33,9 +33,6 @@ pub type Store {
     @shelves.has(name) and not @is_ledge(name) and @is_ledge(ledge)
   }
 
-// Something that the store was told, and that contradicts the rest.
-pub data Mistake { message: Text }
-
 // The store's counts have no row for this product in this place.
 pub data NoRow { shelf: Text, sku: Text }
 
@@ -44,130 +41,6 @@ pub fn Store.new() -> Store {
   claim result.dates_out.is_empty()
 
   Store {}
-}
-
-pub fn Store.add_product(edit self, sku: Str, product: Product) {
-  claim fails == (old @products).has(sku)
-  claim if fails { identical(self, old self) } else { @products.get(sku) == product }
-  claim every key: Text { key == sku or @products.get(key) == (old @products).get(key) }
-  claim identical(self, Store { ..old self, products: @products })
-
-  if @products.has(sku) { fail Mistake { message: "product {sku} is listed twice" } }
-  @products[sku] = product
-}
-
-pub fn Store.add_shelf(edit self, name: Str, kind: Kind, inside: Dimensions) {
-  claim fails == (old @shelves).has(name)
-  claim if fails { identical(self, old self) }
-  claim if succeeds {
-    @shelves.get(name) is some(shelf)
-      and shelf.kind == kind
-      and shelf.inside == inside
-      and shelf.slots.is_empty()
-      and shelf.promises.is_empty()
-  }
-
-  claim @has_same_shelves_except(old self, name)
-  claim identical(self, Store { ..old self, shelves: @shelves })
-
-  if @shelves.has(name) { fail Mistake { message: "shelf {name} is listed twice" } }
-  @shelves[name] = Shelf(kind, inside)
-}
-
-// Names the ledge above a home shelf or a display.
-pub fn Store.name_ledge(edit self, name: Str, ledge: Str) {
-  claim succeeds == (@is_ledge(ledge) and not @is_ledge(name))
-  claim if fails { identical(self, old self) } else { @ledges.get(name) == ledge }
-  claim every key: Text { key == name or @ledges.get(key) == (old @ledges).get(key) }
-  claim identical(self, Store { ..old self, ledges: @ledges })
-
-  if @shelf(name).kind == :overhead {
-    fail Mistake { message: "shelf {name} is a ledge, so it can't have a ledge of its own" }
-  }
-
-  if @shelves.get(ledge)?.kind != Kind.overhead {
-    fail Mistake { message: "shelf {name} has {ledge} above it, which isn't a listed ledge" }
-  }
-
-  @ledges[name] = ledge
-}
-
-// Adds a row of the counts: how much of a product a place holds before the night's deliveries.
-pub fn Store.add_row(
-  edit self,
-  name: Str,
-  sku: Str,
-  counted: CountedUnits,
-  facings: Quantity? = none,
-  expires: Date? = none,
-) {
-  // A row is accepted unless it contradicts the rest.
-  claim succeeds
-    == (@products.get(sku) is some(listed)
-      and (old @shelves).get(name) is some(before)
-      and not (old self).has_slot(name, sku)
-      and is_within(listed.unit, before.inside))
-
-  claim if fails { identical(self, old self) }
-
-  // The product's slot begins with the count, the date and the facings that were given.
-  claim if succeeds {
-    @products.get(sku) is some(listed)
-      and (old @shelves).get(name) is some(before)
-      and @shelves.get(name) is some(after)
-      and after.has_new_slot(before, sku, listed, facings, counted, expires)
-  }
-
-  claim @has_same_shelves_except(old self, name) and identical(@products, old @products)
-  claim identical(@dates_out, old @dates_out) and identical(@ledges, old @ledges)
-
-  product = @products.get(sku) else fail Mistake { message: "there's no product {sku}" }
-  edit shelf = @shelves.get(name) else fail Mistake { message: "there's no shelf {name}" }
-  shelf.add_slot(sku, product, facings, counted, expires) catch mistake {
-    fail Mistake { message: "product {sku} {mistake.message} shelf {name}" }
-  }
-
-  @shelves_by_sku.get_or_insert(sku, []).push(name)
-}
-
-// Gives each product an empty slot on the ledges that are named above it. This comes after the last
-// count, so that a product's own rows are used instead, and are tried first.
-pub fn Store.open_ledges(edit self) {
-  claim @has_open_ledges() and @has_only_opened_ledges(old self)
-
-  if @ledges.is_empty() { return }
-
-  skus = @shelves_by_sku.keys()
-  for at, sku in skus {
-    invariant @has_only_opened_ledges(old self)
-    invariant every ledge: Text, done: Text {
-      if (old self).offers_ledge(ledge, done) { @has_slot(ledge, done) or skus[at..].has(done) }
-    }
-
-    @open_ledges_for(sku)
-  }
-}
-
-fn Store.open_ledges_for(edit self, sku: Str) {
-  claim @has_only_opened_ledges(old self)
-  claim every ledge: Text {
-    if (old self).offers_ledge(ledge, sku) { @has_slot(ledge, sku) }
-  }
-
-  route = @route(sku)
-  for at, name in route {
-    invariant @has_only_opened_ledges(old self)
-    invariant every below, ledge in @ledges {
-      if route[..at].has(below) and (old self).offers_ledge(ledge, sku) { @has_slot(ledge, sku) }
-    }
-
-    ledge = @ledges.get(name) else continue
-    product = @products.get(sku) else panic("a product with a slot is listed")
-    above = @shelf(ledge)
-    if above.slots.has(sku) or not above.is_large_enough(product) { continue }
-
-    @add_row(ledge, sku, 0) catch _ { panic("nothing contradicts it") }
-  }
 }
 
 // Returns a home shelf, a display or a ledge that's known to be listed.
