@@ -69,6 +69,14 @@ test "a file can't be empty" {
     == "counts.csv: the row of headings is missing, on line 1"
 }
 
+test "a missing heading is reported by the first row, or on line 1 if there's none" {
+  headings = "\nshelf,sku,units,facing,expires\n"
+  expect problem(StoreFiles { ..files, counts: headings })
+    == "counts.csv: facings: there's no column with this name, on line 1"
+  expect problem(StoreFiles { ..files, counts: "{headings}S,P,1" })
+    == "counts.csv: a row has a different number of cells than the header, on line 3"
+}
+
 test "a failed export isn't taken for a store with no counts" {
   expect problem(StoreFiles { ..files, counts: "Export failed: timeout\n" })
     == "counts.csv: shelf: there's no column with this name, on line 1"
@@ -114,6 +122,13 @@ test "a shelf whose ledge isn't a listed ledge is refused by name" {
 test "a ledge with a ledge of its own is refused by name" {
   expect with_ledges("M,{each("L", "M", "S", "X")},overhead,1,1,1")
     == "shelves.csv: shelf M is a ledge, so it can't have a ledge of its own, on line 4"
+}
+
+test "a bad ledge is reported with its own line, and only if every row is sound" {
+  expect with_ledges("\nT,X,home,1,1,1\nU,,home,1,1,1")
+    == "shelves.csv: shelf T has X above it, which isn't a listed ledge, on line 5"
+  expect with_ledges("T,X,home,1,1,1\nS,,home,1,1,1")
+    == "shelves.csv: shelf S is listed twice, on line 5"
 }
 
 test "no column of any file is quietly turned off by a capital in its heading" {
