@@ -1,6 +1,6 @@
 // Keeps a night's cases and corrections in a file, so that they outlast a restart and several
 // scanners can share them. Runs take turns at the file, and each turn begins by replaying what the
-// others have added.
+// others have added. `Journal.reply_or_stop` says when a scanner that's running has to stop.
 import file_details
 import io
 import ./journal_format {
@@ -35,17 +35,25 @@ pub fn Journal.open(take path: Path, take header: Text, edit night: Night) -> Jo
   claim night.follows(old night)
   claim if succeeds { has_caught_up(night, result.header) and result.is_for(night) }
 
-  // Saving it whole means that a crash can't leave half a header.
-  if not io.exists(path) {
-    io.save_new(path, header) catch io.Error { reason: :exists, .. } {}
-  }
-
   var journal = Journal { path, header }
-  var turn = io.open_appender(journal.path)
-  if turn.size == 0 { turn.add(journal.header) }
-  journal.catch_up(edit turn, edit night)
+  var turn = journal.first_turn()
+  journal.catch_up(edit turn, edit night) catch Shrunk(_) { panic("a new run has seen no record") }
   journal.save_anew(turn)
   journal
+}
+
+// Takes a run's first turn, and gives the journal its header if it's missing or empty.
+fn Journal.first_turn(self) -> io.Appender {
+  // A missing one is saved whole, so that a crash can't leave half a header.
+  if not io.exists(@path) {
+    io.save_new(@path, @header) catch io.Error { reason: :exists, .. } {}
+  }
+
+  // An empty one is filled in place, since it may have another name, or be in a folder where it
+  // can't be replaced. Doing that in the turn means that only one scanner adds the header.
+  var turn = io.open_appender(@path)
+  if turn.size == 0 { turn.add(@header) }
+  turn
 }
 
 // If the disk failed an earlier run, it may have left a record that reads back but that no sync
@@ -114,10 +122,27 @@ pub fn Journal.reply(edit self, edit night: Night, request: Request) -> Reply {
         and added == text.bytes)
   }
 
-  // A journal that goes during the turn, or along with its folder, makes one of the calls fail.
-  @reply_in_turn(edit night, request) catch io.Error(error) {
-    if error.reason is :changed or @has_gone() { fail Unusable.lost_cases }
-    fail error
+  @reply_or_stop(edit night, request)
+}
+
+// A turn found less in the file than this run has seen there.
+type Shrunk = empty | lacks_a_record
+
+// Takes a turn, and sorts out its failures. Any but the night's refusal of the line stops the run.
+fn Journal.reply_or_stop(edit self, edit night: Night, request: Request) -> Reply {
+  proved require @is_for(night)
+
+  @reply_in_turn(edit night, request) catch e {
+    match e {
+      // It was removed, emptied or cut back between turns.
+      Shrunk(_) => fail Unusable.changed_mid_run
+      // It was replaced. Undoing an edit to the store's files wouldn't bring it back.
+      Unusable(:other_store) => fail Unusable.changed_mid_run
+      // It was changed or removed during the turn, or its folder was removed.
+      io.Error(error) if error.reason is :changed or @has_gone() => fail Unusable.changed_mid_run
+      // A damaged journal, a failing disk and a refused line each have their own message.
+      else => fail e
+    }
   }
 }
 
@@ -131,10 +156,8 @@ fn Journal.reply_in_turn(edit self, edit night: Night, request: Request) -> Repl
 
   // Opening a journal that's missing makes an empty one.
   var turn = io.open_appender(@path, @bookmark.take())
-  if turn.size == 0 { fail Unusable.lost_cases }
-
-  // It was for these store files when the run began, so undoing an edit wouldn't bring it back.
-  @catch_up(edit turn, edit night) catch Unusable.other_store { fail Unusable.lost_cases }
+  if turn.size == 0 { fail Shrunk.empty }
+  @catch_up(edit turn, edit night)
 
   reply = night.reply(request) catch refusal {
     @bookmark = turn.into_bookmark()  // Without one, the next turn would replay the whole file.
@@ -188,7 +211,7 @@ fn Journal.replay_all(edit self, edit turn: io.Appender, edit night: Night) {
   contents = read_from(turn, 0)
   records = finished(after_header(contents, @header), @header.size)
   found = replay(records, edit night, edit @known)
-  if found < @known.size { fail Unusable.lost_cases }
+  if found < @known.size { fail Shrunk.lacks_a_record }
   check_unfinished(contents[@header.size + records.size..], night)
   end_after(edit turn, @header.size, records)
 }

@@ -13,7 +13,7 @@ pub table Unusable | message: Str {
   other_store      | "was begun with other store files. To carry on tonight, undo the edit to them, and use `count` to correct a count. A new journal forgets every case, so it's for a new night or after counting again"
   damaged          | "is damaged"
   disagrees        | "has an instruction that this program wouldn't give"
-  lost_cases       | "was removed, emptied or changed during this run, so cases may have been lost, and you have to count again before beginning a new journal"
+  changed_mid_run  | "was removed, emptied or changed during this run, so cases may have been lost, and you have to count again before beginning a new journal"
 }
 
 const title = "shelf-or-back-room journal 1 "
