@@ -7,7 +7,7 @@ import ./case {
 import ./instruction { units_to }
 import ./request { CountRequest, Request }
 import ./scan { Scan }
-import ./shelf { Arrival, CountedUnits, Shelf, Slot }
+import ./shelf { Arrival, CountedUnits, Shelf, Slot, are_alike }
 import ./store { Store }
 
 pub type Night {
@@ -32,13 +32,11 @@ pub type Night {
       and shelf.kind == before.kind
       and shelf.inside == before.inside
       and every sku: Text {
-        match (before.slots.get(sku), shelf.slots.get(sku)) {
-          (some(was), some(now)) => now == Slot { ..was, units: now.units }
-            or (now == Slot { ..was, counted: now.counted, expires: now.expires, units: now.units }
-              and any change in @history { change.reply.counts(name, sku, now.counted) })
-          (none, none) => true
-          else => false
-        }
+        are_alike(shelf.slots.get(sku), before.slots.get(sku))
+          or (before.slots.get(sku) is some(was)
+            and shelf.slots.get(sku) is some(now)
+            and are_alike(now, Slot { ..was, counted: now.counted, expires: now.expires })
+            and any change in @history { change.reply.counts(name, sku, now.counted) })
       }
   }
   // Each place expects what the cases send it, and nothing else.

@@ -105,26 +105,35 @@ pub spec fn Shelf.could_take(self, sku: Str, extra: Int) -> Bool {
   @would_fit(sku, extra) and (@kind != :overhead or slot.product.storage == :ambient)
 }
 
-// Whether this is `before` with that many more units of the product, and nothing else changed.
-pub spec fn Shelf.has_gained(self, before: Shelf, sku: Str, units: Int) -> Bool {
-  @kind == before.kind and @inside == before.inside and every key: Text {
-    match (before.slots.get(key), @slots.get(key)) {
-      (some(was), some(now)) => now == Slot { ..was, units: now.units }
-        and now.units == was.units + if key == sku { units } else { 0 }
-      (none, none) => true
-      else => false
-    }
+// Whether these are the same slot apart from the units that cases have added, or both are missing.
+pub spec fn are_alike(now: Slot?, was: Slot?) -> Bool {
+  match (was, now) {
+    (some(before), some(after)) => after == Slot { ..before, units: after.units }
+    (none, none) => true
+    else => false
   }
+}
+
+// Whether each slot is where it was and alike, except that one product's may differ.
+spec fn are_same_except(now: Map<Text, Slot>, was: Map<Text, Slot>, sku: Str?) -> Bool {
+  every key: Text {
+    now.position(key) == was.position(key) and (key == sku or are_alike(now.get(key), was.get(key)))
+  }
+}
+
+spec fn are_same_slots(now: Map<Text, Slot>, was: Map<Text, Slot>) -> Bool {
+  are_same_except(now, was, none)
 }
 
 // Whether this has the size, the products, the facings and the counts that `before` had.
 pub spec fn Shelf.has_same_counts(self, before: Shelf) -> Bool {
-  @kind == before.kind and @inside == before.inside and every key: Text {
-    match (before.slots.get(key), @slots.get(key)) {
-      (some(was), some(now)) => now == Slot { ..was, units: now.units }
-      (none, none) => true
-      else => false
-    }
+  @kind == before.kind and @inside == before.inside and are_same_slots(@slots, before.slots)
+}
+
+// Whether this is `before` with that many more units of the product, and nothing else changed.
+pub spec fn Shelf.has_gained(self, before: Shelf, sku: Str, units: Int) -> Bool {
+  @has_same_counts(before) and every key, was in before.slots {
+    @slots.get(key) is some(now) and now.units == was.units + if key == sku { units } else { 0 }
   }
 }
 
@@ -133,25 +142,14 @@ pub spec fn Shelf.has_new_count(
   self,
   before: Shelf,
   sku: Str,
-  counted: Int,
+  counted: CountedUnits,
   expires: Date?,
 ) -> Bool {
-  @kind == before.kind and @inside == before.inside and every key: Text {
-    match (before.slots.get(key), @slots.get(key)) {
-      (some(was), some(now)) => if key == sku {
-        now == Slot {
-          ..was,
-          counted: now.counted,
-          expires: expires else was.expires,
-          units: now.units,
-        } and now.counted == counted
-      } else {
-        now == Slot { ..was, units: now.units }
-      }
-      (none, none) => true
-      else => false
-    }
-  }
+  was = before.slots.get(sku) else return false
+  @kind == before.kind
+    and @inside == before.inside
+    and are_same_except(@slots, before.slots, sku)
+    and are_alike(@slots.get(sku), Slot { ..was, counted, expires: expires else was.expires })
 }
 
 // Whether this is `before` with one more slot, which holds just its count, and nothing else
@@ -321,17 +319,6 @@ pub fn Shelf.recount(edit self, sku: Str, counted: CountedUnits, expires: Date?)
   forget(edit @promises, dropped)
   proof promised_slots_have_units(@promises.entries())
   dropped.map(entry => entry.key)
-}
-
-// Whether only the slots' units differ.
-spec fn are_same_slots(now: Map<Text, Slot>, was: Map<Text, Slot>) -> Bool {
-  every key: Text {
-    now.position(key) == was.position(key) and match (was.get(key), now.get(key)) {
-      (some(before), some(after)) => after == Slot { ..before, units: after.units }
-      (none, none) => true
-      else => false
-    }
-  }
 }
 
 // Leaves each slot with just its count, and returns the width that they then take.
