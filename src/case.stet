@@ -141,7 +141,7 @@ pub fn place_again(edit store: Store, cases: [Case]) -> List<Case> {
     prove store.keeps_the_same(old store, case.arrival)
     spec before = store
     moved.push(place_anew(edit store, case))
-    proof others_stand(store, before, case.arrival)
+    proof unmoved_stand(store, before)
   }
 
   moved
@@ -170,6 +170,7 @@ pub spec fn has_same_places(store: Store, before: Store) -> Bool {
   }
 }
 
+// What was true of a case stays true while the store keeps the same space and date for it.
 pub proof fn unmoved_stand(store: Store, before: Store) {
   require has_same_places(store, before)
 
@@ -221,18 +222,6 @@ pub proof fn warning_stands(case: Case, store: Store, before: Store) {
     if store.has_out(case.scan.sku, batch) {
       before.has_out(case.scan.sku, batch) or case.scan.expires == batch.expires
     }
-  }
-}
-
-pub proof fn others_stand(store: Store, before: Store, arrival: Arrival) {
-  require store.is_same_except(before, arrival)
-
-  claim every case: Case {
-    if has_real_stops(case, before) { has_real_stops(case, store) }
-  }
-
-  claim every case: Case {
-    if case.arrival != arrival and is_expected(case, before) { is_expected(case, store) }
   }
 }
 

@@ -1,8 +1,8 @@
 // One night's standing cases, so that each claims its space only once.
 import ./case {
   Case, adds_up, all_is_safe, are_oldest_first, has_real_stops, has_same_places, is_expected,
-  is_rightly_warned, is_safe, others_stand, place_again, stops_are_out, unmoved_stand,
-  warning_stands, withdraw_all,
+  is_rightly_warned, is_safe, place_again, stops_are_out, unmoved_stand, warning_stands,
+  withdraw_all,
 }
 import ./instruction { units_to }
 import ./request { CountRequest, Request }
@@ -172,7 +172,7 @@ fn Night.scan(edit self, scan: Scan) -> ScanReply {
   proof stops_are_out(@store)
   arrival = @codes.size
   case = Case { scan, arrival, instruction: @store.place(scan, arrival) }
-  proof others_stand(@store, old @store, arrival)
+  proof unmoved_stand(@store, old @store)
   proof all_is_safe(@store)
   proof warning_stands(case, @store, old @store)
   @codes.push(scan.case)
@@ -206,7 +206,7 @@ fn Night.cancel(edit self, code: Str) -> Case {
 
   case = @cases.swap_remove(code) else fail NoCase { code }
   @store.withdraw(case.scan, case.arrival, case.instruction.stops)
-  proof others_stand(@store, old @store, case.arrival)
+  proof unmoved_stand(@store, old @store)
   proof all_is_safe(@store)
   @corrections += 1
   @history = proof_only(@history + [Change { reply: :cancelled(case), corrections: @corrections }])
@@ -256,7 +256,7 @@ fn Night.count(edit self, count: CountRequest) -> CountReply {
     every case in result.moved {
       @cases.get(case.scan.case) == case
         and (old @cases).get(case.scan.case) is some(before)
-        and case == Case { ..before, instruction: case.instruction, was: before.instruction }
+        and case.is_move_of(before)
     }
   }
 
