@@ -36,7 +36,7 @@ pub spec fn has_real_stops(case: Case, store: Store) -> Bool {
 // Whether the stops are real, and the product and all else fits at each.
 pub spec fn is_safe(case: Case, store: Store) -> Bool {
   has_real_stops(case, store) and every stop in case.instruction.stops {
-    store.shelves.get(stop.shelf) is some(shelf) and shelf.would_fit(case.scan.sku, 0)
+    store.shelves.get(stop.shelf) is some(shelf) and shelf.space.would_fit(case.scan.sku, 0)
   }
 }
 

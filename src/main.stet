@@ -50,7 +50,7 @@ fn read_store_files(folder: Path) -> StoreFiles {
 }
 
 fn warn_if_overfull(name: Str, shelf: Shelf) {
-  if shelf.is_overfull() {
+  if shelf.space.is_overfull() {
     complain("{name} will be given nothing, since its counts and facings need more than its width")
   }
 }

@@ -30,11 +30,11 @@ pub type Night {
   claim every name, before in @opening.shelves {
     @store.shelves.get(name) is some(shelf)
       and shelf.kind == before.kind
-      and shelf.inside == before.inside
+      and shelf.space.inside == before.space.inside
       and every sku: Text {
-        are_alike(shelf.slots.get(sku), before.slots.get(sku))
-          or (before.slots.get(sku) is some(was)
-            and shelf.slots.get(sku) is some(now)
+        are_alike(shelf.space.slots.get(sku), before.space.slots.get(sku))
+          or (before.space.slots.get(sku) is some(was)
+            and shelf.space.slots.get(sku) is some(now)
             and are_alike(now, Slot { ..was, counted: now.counted, expires: now.expires })
             and any change in @history { change.reply.counts(name, sku, now.counted) })
       }
@@ -236,7 +236,7 @@ fn Night.count(edit self, count: CountRequest) -> CountReply {
       @store.shelves.get(name) is some(after)
         and if name == count.shelf {
           after.has_new_count(before, count.sku, count.units, count.expires)
-            and before.slots.get(count.sku)?.counted == result.was
+            and before.space.slots.get(count.sku)?.counted == result.was
         } else {
           after.has_same_counts(before)
         }

@@ -30,29 +30,36 @@ pub data Slot {
   units: Units,    // What was counted, and what the standing cases add.
 }
 
-// What one case sends to a shelf. `slot` is the position of the product among the shelf's slots.
-pub data Promise { sku: Text, slot: Size, units: Quantity }
+// What one case sends to a shelf. Claims name the product by its SKU. The code finds its slot by
+// position, since a count may go through every promise, and looking up each SKU would be slow.
+pub data Promise { sku: Text, position: Size, units: Quantity }
+
+// A shelf's size, and how its slots divide its width. This is apart from the promises, so that it
+// can be emptied and refilled while a count sorts those out.
+pub type Space {
+  pub readonly inside: Dimensions,
+  pub readonly slots: Map<Text, Slot> = Map(),
+  used_width: i128 = 0,
+}
+  claim @used_width == @slots.values().sum(slot => width_taken(slot))
+  claim every _, slot in @slots { is_full_lane(slot.per_lane, slot.product, @inside) }
 
 pub type Shelf {
   pub readonly kind: Kind,
-  pub readonly inside: Dimensions,
-  pub readonly slots: Map<Text, Slot> = Map(),
+  pub readonly space: Space,
   pub readonly promises: SortedMap<Arrival, Promise> = SortedMap.new(),
-  used_width: i128 = 0,
 }
   claim @promises.is_valid()
-  claim every entry in @promises.entries() { @slots.position(entry.value.sku) == entry.value.slot }
+  claim every entry in @promises.entries() { @space.has_slot_for(entry.value) }
   // A slot holds its count and what it has been promised, once each.
-  claim every sku, slot in @slots {
+  claim every sku, slot in @space.slots {
     slot.units == slot.counted + units_promised(@promises.entries(), sku)
   }
-  claim @used_width == @slots.values().sum(slot => width_taken(slot))
-  claim every _, slot in @slots { is_full_lane(slot.per_lane, slot.product, @inside) }
-  claim every _, slot in @slots {
+  claim every _, slot in @space.slots {
     slot.units == slot.counted or slot.is_within_facings(slot.units)
   }
   // Chilled goods are never added to a ledge.
-  claim every _, slot in @slots {
+  claim every _, slot in @space.slots {
     if @kind == :overhead and slot.product.storage != :ambient { slot.units == slot.counted }
   }
 
@@ -92,17 +99,21 @@ spec fn width_holding(slot: Slot, units: Int) -> Int {
 pub spec fn width_taken(slot: Slot) -> Int { width_holding(slot, slot.units) }
 
 // Whether the product's slot could hold `extra` more units, within its facings and beside all else.
-pub spec fn Shelf.would_fit(self, sku: Str, extra: Int) -> Bool {
+pub spec fn Space.would_fit(self, sku: Str, extra: Int) -> Bool {
   slot = @slots.get(sku) else return false
   others = @slots.values().sum(each => width_taken(each)) - width_taken(slot)
   others + width_holding(slot, slot.units + extra) <= @inside.width
     and (slot.facings is not some(facings) or slot.units + extra <= facings * slot.per_lane)
 }
 
+pub spec fn Space.has_slot_for(self, promise: Promise) -> Bool {
+  @slots.position(promise.sku) == promise.position
+}
+
 // Whether the shelf could be given `extra` more units without breaking a rule.
 pub spec fn Shelf.could_take(self, sku: Str, extra: Int) -> Bool {
-  slot = @slots.get(sku) else return false
-  @would_fit(sku, extra) and (@kind != :overhead or slot.product.storage == :ambient)
+  slot = @space.slots.get(sku) else return false
+  @space.would_fit(sku, extra) and (@kind != :overhead or slot.product.storage == :ambient)
 }
 
 // Whether these are the same slot apart from the units that cases have added, or both are missing.
@@ -114,27 +125,31 @@ pub spec fn are_alike(now: Slot?, was: Slot?) -> Bool {
   }
 }
 
-// Whether each slot is where it was and alike, except that one product's may differ.
-spec fn are_same_except(now: Map<Text, Slot>, was: Map<Text, Slot>, sku: Str?) -> Bool {
-  every key: Text {
-    now.position(key) == was.position(key) and (key == sku or are_alike(now.get(key), was.get(key)))
+// Whether this has the size that `before` had, and each slot is where it was and alike. If a
+// product is named, its slot may differ.
+spec fn Space.is_alike_except(self, before: Space, sku: Str?) -> Bool {
+  @inside == before.inside and every key: Text {
+    @slots.position(key) == before.slots.position(key)
+      and (key == sku or are_alike(@slots.get(key), before.slots.get(key)))
   }
 }
 
-spec fn are_same_slots(now: Map<Text, Slot>, was: Map<Text, Slot>) -> Bool {
-  are_same_except(now, was, none)
-}
+pub spec fn Space.has_same_counts(self, before: Space) -> Bool { @is_alike_except(before, none) }
 
-// Whether this has the size, the products, the facings and the counts that `before` had.
+// Whether this has the kind, the size, the products, the facings and the counts that `before` had.
 pub spec fn Shelf.has_same_counts(self, before: Shelf) -> Bool {
-  @kind == before.kind and @inside == before.inside and are_same_slots(@slots, before.slots)
+  @kind == before.kind and @space.has_same_counts(before.space)
 }
 
 // Whether this is `before` with that many more units of the product, and nothing else changed.
-pub spec fn Shelf.has_gained(self, before: Shelf, sku: Str, units: Int) -> Bool {
+pub spec fn Space.has_gained(self, before: Space, sku: Str, units: Int) -> Bool {
   @has_same_counts(before) and every key, was in before.slots {
     @slots.get(key) is some(now) and now.units == was.units + if key == sku { units } else { 0 }
   }
+}
+
+pub spec fn Shelf.has_gained(self, before: Shelf, sku: Str, units: Int) -> Bool {
+  @kind == before.kind and @space.has_gained(before.space, sku, units)
 }
 
 // Whether this is `before` with that count for the product, and every other count as it was.
@@ -145,11 +160,10 @@ pub spec fn Shelf.has_new_count(
   counted: CountedUnits,
   expires: Date?,
 ) -> Bool {
-  was = before.slots.get(sku) else return false
+  was = before.space.slots.get(sku) else return false
   @kind == before.kind
-    and @inside == before.inside
-    and are_same_except(@slots, before.slots, sku)
-    and are_alike(@slots.get(sku), Slot { ..was, counted, expires: expires else was.expires })
+    and @space.is_alike_except(before.space, sku)
+    and are_alike(@space.slots.get(sku), Slot { ..was, counted, expires: expires else was.expires })
 }
 
 // Whether this is `before` with one more slot, which holds just its count, and nothing else
@@ -163,17 +177,19 @@ pub spec fn Shelf.has_new_slot(
   counted: CountedUnits,
   expires: Date?,
 ) -> Bool {
-  slot = @slots.get(sku) else return false
+  slot = @space.slots.get(sku) else return false
   slot.product == product
     and slot.facings == facings
     and slot.counted == counted
     and slot.expires == expires
     and slot.units == counted
-    and not before.slots.has(sku)
+    and not before.space.slots.has(sku)
     and @kind == before.kind
-    and @inside == before.inside
+    and @space.inside == before.space.inside
     and identical(@promises, before.promises)
-    and every key: Text { key == sku or @slots.get(key) == before.slots.get(key) }
+    and every key: Text {
+      key == sku or @space.slots.get(key) == before.space.slots.get(key)
+    }
 }
 
 pub spec fn is_within(unit: Dimensions, inside: Dimensions) -> Bool {
@@ -192,10 +208,12 @@ fn Slot.is_within_facings(self, units: Int) -> Bool {
   @facings is not some(facings) or i128(units) <= i128(facings) * i128(@per_lane)
 }
 
-pub fn Shelf.new(kind: Kind, inside: Dimensions) -> Shelf { Shelf { kind, inside } }
+pub fn Shelf.new(kind: Kind, inside: Dimensions) -> Shelf { Shelf { kind, space: Space(inside) } }
+
+pub fn Space.new(inside: Dimensions) -> Space { Space { inside } }
 
 // Whether a single unit would fit if the shelf were empty.
-pub fn Shelf.is_large_enough(self, product: Product) -> Bool {
+pub fn Space.is_large_enough(self, product: Product) -> Bool {
   product.unit.width <= @inside.width
     and product.unit.height <= @inside.height
     and product.unit.depth <= @inside.depth
@@ -210,12 +228,23 @@ pub fn Shelf.add_slot(
   counted: CountedUnits,
   expires: Date? = none,
 ) {
-  claim fails == ((old @slots).has(sku) or not is_within(product.unit, @inside))
+  claim fails == ((old @space).slots.has(sku) or not is_within(product.unit, @space.inside))
   claim if fails { identical(self, old self) }
   claim if succeeds {
     @has_new_slot(old self, sku, product, facings, counted, expires)
   }
 
+  @space.add_slot(sku, product, facings, counted, expires)
+}
+
+pub fn Space.add_slot(
+  edit self,
+  sku: Str,
+  product: Product,
+  facings: Quantity?,
+  counted: CountedUnits,
+  expires: Date?,
+) {
   if @slots.has(sku) { fail SlotMistake.listed_twice }
   if not @is_large_enough(product) { fail SlotMistake.too_large }
 
@@ -227,7 +256,7 @@ pub fn Shelf.add_slot(
 }
 
 // Whether the counts and the facings need more width than there is. Such a shelf takes nothing.
-pub fn Shelf.is_overfull(self) -> Bool { @used_width > i128(@inside.width) }
+pub fn Space.is_overfull(self) -> Bool { @used_width > i128(@inside.width) }
 
 // Returns how many more units of the product the shelf can take.
 pub fn Shelf.room_for(self, sku: Str) -> Units {
@@ -235,13 +264,44 @@ pub fn Shelf.room_for(self, sku: Str) -> Units {
     if extra > 0 { (extra <= result) == @could_take(sku, extra) }
   }
 
-  slot = @slots.get(sku) else return 0
-  if @is_overfull() or (@kind is :overhead and slot.product.storage.is_chilled) { return 0 }
+  slot = @space.slots.get(sku) else return 0
+  if @kind is :overhead and slot.product.storage.is_chilled { return 0 }
+  @space.room_in(slot)
+}
+
+// Returns how many more units would fit in one of the slots.
+pub fn Space.room_in(self, slot: Slot) -> Units {
+  claim every sku: Text, extra: Int {
+    if @slots.get(sku) == slot and extra > 0 { (extra <= result) == @would_fit(sku, extra) }
+  }
+
+  if @is_overfull() { return 0 }
 
   free_lanes = (@inside.width - Int(@used_width)) / slot.product.unit.width
   lanes = slot.facings else (slot.lanes() + free_lanes)
   proof lanes_fit(slot, @inside.width - @used_width)
   max(lanes * slot.per_lane - slot.units, 0)  // A count may be more than its facings hold.
+}
+
+// Returns the width that all the slots would take if this one held that many units.
+fn Space.width_with(self, slot: Slot, units: Units) -> i128 {
+  @used_width - slot.width() + Slot { ..slot, units }.width()
+}
+
+// Adds units to the slot at this position, whether or not they fit. Fewer than 0 takes some away.
+pub fn Space.add_units(edit self, position: Size, extra: Int) {
+  slot = @slots.value_at(position)
+  units: Units = slot.units + extra
+  @used_width = @width_with(slot, units)
+  @slots.value_at(position).units = units
+}
+
+// Replaces a slot's count, and its date if there's a new one. What cases added stays on top.
+pub fn Space.set_count(edit self, position: Size, counted: CountedUnits, expires: Date?) {
+  @add_units(position, counted - @slots.value_at(position).counted)
+  edit slot = @slots.value_at(position)
+  slot.counted = counted
+  slot.expires = expires else slot.expires
 }
 
 // Counting a slot's room in lanes comes to the same as measuring its width.
@@ -261,15 +321,12 @@ proof fn lanes_fit(slot: Slot, free_width: Int) {
 // Claims space for a case's units.
 pub fn Shelf.put(edit self, arrival: Arrival, sku: Str, units: Quantity) {
   proved require @could_take(sku, units) and not @promises.has(arrival)
-  claim @has_gained(old self, sku, units) and @would_fit(sku, 0)
+  claim @has_gained(old self, sku, units) and @space.would_fit(sku, 0)
   claim @expects(arrival, sku, units) and @has_same_promises_except(old self, arrival)
 
-  at = @slots.position(sku) else panic("a shelf with room for a product has a slot for it")
-  edit slot = @slots.value_at(at)
-  @used_width -= slot.width()
-  slot.units += units
-  @used_width += slot.width()
-  _ = @promises.put(arrival, Promise { sku, slot: at, units })
+  position = @space.slots.position(sku) else panic("only a product with a slot has room")
+  @space.add_units(position, units)
+  _ = @promises.put(arrival, Promise { sku, position, units })
 }
 
 // Whether this is `before` without that case's promise, so that whatever fitted there still does.
@@ -278,7 +335,7 @@ pub spec fn Shelf.has_released(self, before: Shelf, arrival: Arrival) -> Bool {
     and @has_same_promises_except(before, arrival)
     and @has_same_counts(before)
     and every sku: Text {
-      if before.would_fit(sku, 0) { @would_fit(sku, 0) }
+      if before.space.would_fit(sku, 0) { @space.would_fit(sku, 0) }
     }
 }
 
@@ -287,158 +344,122 @@ pub fn Shelf.release(edit self, arrival: Arrival) {
   claim @has_released(old self, arrival)
 
   promise = @promises.remove(arrival) else return
-  edit slot = @slots.value_at(promise.slot)
-  @used_width -= slot.width()
-  slot.units -= promise.units
-  @used_width += slot.width()
+  @space.add_units(promise.position, -promise.units)
 }
 
 // Replaces a product's count, and its date if there's a new one. Drops the promises that no longer
 // fit, and returns their cases, oldest first.
 pub fn Shelf.recount(edit self, sku: Str, counted: CountedUnits, expires: Date?) -> List<Arrival> {
-  proved require @slots.has(sku)
+  proved require @space.slots.has(sku)
   claim @has_new_count(old self, sku, counted, expires)
   claim @has_dropped(old self, result)
 
-  edit slot = @slots.get(sku) else panic("only a product with a slot is counted")
-  @used_width -= slot.width()
-  slot.units += counted - slot.counted
-  slot.counted = counted
-  slot.expires = expires else slot.expires
-  @used_width += slot.width()
+  position = @space.slots.position(sku) else panic("only a product with a slot is counted")
+  @space.set_count(position, counted, expires)
 
   // Most counts leave room for everything, and needn't look at each promise.
+  slot = @space.slots.value_at(position)
   fits_its_facings = slot.units == counted or slot.is_within_facings(slot.units)
-  if fits_its_facings and @used_width <= i128(@inside.width) {
+  if fits_its_facings and not @space.is_overfull() {
     proof promised_slots_have_units(@promises.entries())
     return []
   }
 
-  @used_width = empty_to_counts(edit @slots)
-  dropped = refill(edit @slots, edit @used_width, @inside.width, @promises)
+  dropped = refill(edit @space, @promises)
   forget(edit @promises, dropped)
   proof promised_slots_have_units(@promises.entries())
   dropped.map(entry => entry.key)
 }
 
-// Leaves each slot with just its count, and returns the width that they then take.
-fn empty_to_counts(edit slots: Map<Text, Slot>) -> i128 {
-  claim are_same_slots(slots, old slots) and every _, slot in slots { slot.units == slot.counted }
-  claim result == slots.values().sum(slot => width_taken(slot))
+// Leaves each slot with just its count.
+pub fn Space.empty_to_counts(edit self) {
+  claim @has_same_counts(old self) and every _, slot in @slots { slot.units == slot.counted }
 
-  var width: i128 = 0
-  for at in 0..slots.size {
-    invariant width == slots.values()[..at].sum(slot => width_taken(slot))
+  @used_width = 0
+  for at in 0..@slots.size {
+    invariant @used_width == @slots.values()[..at].sum(slot => width_taken(slot))
 
-    edit slot = slots.value_at(at)
+    edit slot = @slots.value_at(at)
     slot.units = slot.counted
-    width += slot.width()
+    @used_width += slot.width()
   }
-
-  width
 }
 
-spec fn has_room(slots: Map<Text, Slot>, free_width: Int, sku: Str, extra: Int) -> Bool {
-  slot = slots.get(sku) else return false
-  width_holding(slot, slot.units + extra) <= width_taken(slot) + free_width
-    and (slot.facings is not some(facings) or slot.units + extra <= facings * slot.per_lane)
+// Whether all that cases have added fits.
+pub spec fn Space.holds_additions(self) -> Bool {
+  every _, slot in @slots {
+    slot.units == slot.counted
+      or (@used_width <= @inside.width and slot.is_within_facings(slot.units))
+  }
 }
 
-// Adds each promise that still fits to its slot, oldest first, and returns the others.
+// Empties the space to its counts, and adds back each promise that still fits, oldest first.
+// Returns the others. This can't be a shelf's method, since the two disagree until those are
+// forgotten.
 fn refill(
-  edit slots: Map<Text, Slot>,
-  edit used_width: i128,
-  width: Length,
+  edit space: Space,
   promises: SortedMap<Arrival, Promise>,
 ) -> List<Entry<Arrival, Promise>> {
   proved require promises.is_valid()
-  proved require every entry in promises.entries() {
-    slots.position(entry.value.sku) == entry.value.slot
-  }
-
-  proved require every _, slot in slots { slot.units == slot.counted }
-  proved require used_width == slots.values().sum(slot => width_taken(slot))
-  claim are_same_slots(slots, old slots)
-    and used_width == slots.values().sum(slot => width_taken(slot))
-  claim every sku, slot in slots {
+  proved require every entry in promises.entries() { space.has_slot_for(entry.value) }
+  claim space.has_same_counts(old space)
+  claim every sku, slot in space.slots {
     slot.units + units_promised(result, sku)
       == slot.counted + units_promised(promises.entries(), sku)
   }
 
-  claim every _, slot in slots {
-    slot.units == slot.counted or (used_width <= width and slot.is_within_facings(slot.units))
-  }
-
+  claim space.holds_additions()
   claim are_ascending(result) and every entry in result {
-    promises.entries().has(entry)
-      and not has_room(slots, width - used_width, entry.value.sku, entry.value.units)
+    promises.entries().has(entry) and not space.would_fit(entry.value.sku, entry.value.units)
   }
 
+  space.empty_to_counts()
   var dropped = List<Entry<Arrival, Promise>>()
   for entry in promises.iter() {
-    invariant are_same_slots(slots, old slots)
-    invariant used_width == slots.values().sum(slot => width_taken(slot))
+    invariant space.has_same_counts(old space) and space.holds_additions()
     invariant every each in _rest.entries() { promises.entries().has(each) }
     invariant are_ascending(dropped) and are_ascending(_rest.entries())
     invariant every earlier in dropped {
       every later in _rest.entries() { earlier.key < later.key }
     }
 
-    invariant every sku, slot in slots {
+    invariant every sku, slot in space.slots {
       slot.units + units_promised(dropped, sku) + units_promised(_rest.entries(), sku)
         == slot.counted + units_promised(promises.entries(), sku)
     }
 
-    invariant every _, slot in slots {
-      slot.units == slot.counted or (used_width <= width and slot.is_within_facings(slot.units))
-    }
-
     invariant every each in dropped { promises.entries().has(each) }
-    invariant every each in dropped {
-      not has_room(slots, width - used_width, each.value.sku, each.value.units)
-    }
+    invariant every each in dropped { not space.would_fit(each.value.sku, each.value.units) }
 
-    if not add_if_room(edit slots, edit used_width, width, entry.value) { dropped.push(entry) }
+    if not space.add_if_room(entry.value) { dropped.push(entry) }
   }
 
   dropped
 }
 
-fn add_if_room(
-  edit slots: Map<Text, Slot>,
-  edit used_width: i128,
-  width: Length,
-  promise: Promise,
-) -> Bool {
-  proved require slots.position(promise.sku) == promise.slot
-  proved require used_width == slots.values().sum(slot => width_taken(slot))
-  claim result == has_room(old slots, width - old used_width, promise.sku, promise.units)
-  claim are_same_slots(slots, old slots)
-    and used_width == slots.values().sum(slot => width_taken(slot))
-  claim if result { used_width <= width } else { used_width == old used_width }
-  claim every sku, slot in slots {
-    (old slots).get(sku) is some(was)
-      and if result and sku == promise.sku {
-        slot.units == was.units + promise.units and slot.is_within_facings(slot.units)
-      } else {
-        slot == was
-      }
+pub fn Space.add_if_room(edit self, promise: Promise) -> Bool {
+  proved require @has_slot_for(promise)
+  claim result == (old self).would_fit(promise.sku, promise.units)
+  claim if result {
+    @has_gained(old self, promise.sku, promise.units) and @would_fit(promise.sku, 0)
+  } else {
+    identical(self, old self)
   }
+
+  claim if (old self).holds_additions() { @holds_additions() }
 
   // It makes no room for anything else.
   claim every sku: Text, extra: Quantity {
-    if has_room(slots, width - used_width, sku, extra) {
-      has_room(old slots, width - old used_width, sku, extra)
-    }
+    if @would_fit(sku, extra) { (old self).would_fit(sku, extra) }
   }
 
-  edit slot = slots.value_at(promise.slot)
-  filled = Slot { ..slot, units: slot.units + promise.units }
-  needed = used_width - slot.width() + filled.width()
-  if needed > i128(width) or not slot.is_within_facings(filled.units) { return false }
+  slot = @slots.value_at(promise.position)
+  units: Units = slot.units + promise.units
+  needed = @width_with(slot, units)
+  if needed > i128(@inside.width) or not slot.is_within_facings(units) { return false }
 
   proof more_units_take_no_less_width(slot, promise.units)
-  (slot.units, used_width) = (filled.units, needed)
+  (@slots.value_at(promise.position).units, @used_width) = (units, needed)
   true
 }
 
@@ -509,26 +530,26 @@ pub spec fn Shelf.has_dropped(self, before: Shelf, arrivals: [Arrival]) -> Bool 
     and (every arrival in arrivals {
       before.promises.get(arrival) is some(promise)
         and not @promises.has(arrival)
-        and not @would_fit(promise.sku, promise.units)
+        and not @space.would_fit(promise.sku, promise.units)
     })
     and (every arrival: Arrival {
       arrivals.has(arrival) or @promises.get(arrival) == before.promises.get(arrival)
     })
     and every arrival: Arrival {
-      if @promises.get(arrival) is some(promise) { @would_fit(promise.sku, 0) }
+      if @promises.get(arrival) is some(promise) { @space.would_fit(promise.sku, 0) }
     }
 }
 
 spec fn volume(box: Dimensions) -> Int { box.width * box.height * box.depth }
 
 // Whatever the rule about lanes says, goods that fit by it take no more space than the shelf has.
-pub proof fn goods_take_no_more_than_the_volume(shelf: Shelf, sku: Str) {
-  require shelf.would_fit(sku, 0)
+pub proof fn goods_take_no_more_than_the_volume(space: Space, sku: Str) {
+  require space.would_fit(sku, 0)
 
-  claim shelf.slots.values().sum(slot => slot.units * volume(slot.product.unit))
-    <= volume(shelf.inside)
+  claim space.slots.values().sum(slot => slot.units * volume(slot.product.unit))
+    <= volume(space.inside)
 
-  slots_within_volume(shelf.slots.values(), shelf.inside)
+  slots_within_volume(space.slots.values(), space.inside)
 }
 
 proof fn slots_within_volume(slots: [Slot], inside: Dimensions) {

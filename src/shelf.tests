@@ -55,7 +55,7 @@ test "an overfull shelf takes nothing" {
   var shelf = shelf_of(:home)
   shelf.add_slot("can", can, 1, 0)
   shelf.add_slot("carton", carton, none, 13)
-  expect shelf.is_overfull() and shelf.room_for("can") == 0
+  expect shelf.space.is_overfull() and shelf.room_for("can") == 0
 }
 
 test "only a ledge refuses chilled and frozen goods" {

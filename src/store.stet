@@ -25,7 +25,7 @@ pub type Store {
 }
   // Each slot agrees with the list of products, and can be found from its SKU.
   claim every name, shelf in @shelves {
-    every sku, slot in shelf.slots {
+    every sku, slot in shelf.space.slots {
       @products.get(sku) == slot.product
         and @shelves_by_sku.get(sku) is some(names)
         and names.has(name)

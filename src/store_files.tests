@@ -191,7 +191,7 @@ test "whatever its notes hold, every row is counted or the file is refused" (
     return
   }
 
-  for _, shelf in store.shelves { expect shelf.slots.has("P") }
+  for _, shelf in store.shelves { expect shelf.space.slots.has("P") }
 }
 
 test "a line break in any cell of the counts is refused, with its row's first line" {

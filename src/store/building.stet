@@ -20,8 +20,8 @@ pub fn Store.add_shelf(edit self, name: Str, kind: Kind, inside: Dimensions) {
   claim if succeeds {
     @shelves.get(name) is some(shelf)
       and shelf.kind == kind
-      and shelf.inside == inside
-      and shelf.slots.is_empty()
+      and shelf.space.inside == inside
+      and shelf.space.slots.is_empty()
       and shelf.promises.is_empty()
   }
 
@@ -46,7 +46,7 @@ pub fn Store.add_row(
     == (@products.get(sku) is some(listed)
       and (old @shelves).get(name) is some(before)
       and not (old self).has_slot(name, sku)
-      and is_within(listed.unit, before.inside))
+      and is_within(listed.unit, before.space.inside))
 
   claim if fails { identical(self, old self) }
 

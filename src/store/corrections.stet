@@ -48,7 +48,7 @@ pub fn Store.recount(edit self, count: CountRequest) -> (CountedUnits, List<Arri
   claim if fails { identical(self, old self) }
   claim if succeeds {
     (old @shelves).get(count.shelf) is some(before)
-      and before.slots.get(count.sku)?.counted == result.0
+      and before.space.slots.get(count.sku)?.counted == result.0
       and @shelves.get(count.shelf) is some(after)
       and after.has_new_count(before, count.sku, count.units, count.expires)
       and after.has_dropped(before, result.1)
@@ -63,6 +63,7 @@ pub fn Store.recount(edit self, count: CountRequest) -> (CountedUnits, List<Arri
   claim identical(self, Store { ..old self, shelves: @shelves })
 
   edit shelf = @shelves.get(count.shelf) else fail NoRow { shelf: count.shelf, sku: count.sku }
-  was = shelf.slots.get(count.sku)?.counted else fail NoRow { shelf: count.shelf, sku: count.sku }
+  was = shelf.space.slots.get(count.sku)?.counted
+    else fail NoRow { shelf: count.shelf, sku: count.sku }
   (was, shelf.recount(count.sku, count.units, count.expires))
 }

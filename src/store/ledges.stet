@@ -53,7 +53,7 @@ fn Store.open_ledges_for(edit self, sku: Str) {
     ledge = @ledges.get(name) else continue
     product = @products.get(sku) else panic("a product with a slot is listed")
     above = @shelf(ledge)
-    if above.slots.has(sku) or not above.is_large_enough(product) { continue }
+    if above.space.slots.has(sku) or not above.space.is_large_enough(product) { continue }
 
     @add_row(ledge, sku, 0) catch _ { panic("nothing contradicts it") }
   }

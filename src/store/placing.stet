@@ -17,7 +17,7 @@ pub fn Store.place(edit self, scan: Scan, arrival: Arrival) -> Instruction {
   claim every stop in result.stops {
     @shelves.get(stop.shelf) is some(shelf)
       and shelf.kind == stop.kind
-      and shelf.would_fit(scan.sku, 0)
+      and shelf.space.would_fit(scan.sku, 0)
   }
 
   // Chilled goods never go overhead.
@@ -55,7 +55,8 @@ pub fn Store.place(edit self, scan: Scan, arrival: Arrival) -> Instruction {
 
   // A shelf is changed only if all that's on it then fits.
   claim every name, shelf in old @shelves {
-    @shelves.get(name) is some(after) and (identical(after, shelf) or after.would_fit(scan.sku, 0))
+    @shelves.get(name) is some(after)
+      and (identical(after, shelf) or after.space.would_fit(scan.sku, 0))
   }
 
   claim @is_same_except(old self, arrival)
@@ -161,7 +162,7 @@ fn share_for(shelf: Shelf, scan: Scan, left: Size) -> Size {
   room = shelf.room_for(scan.sku)
   if left <= room { return left }
 
-  slot = shelf.slots.get(scan.sku) else return 0
+  slot = shelf.space.slots.get(scan.sku) else return 0
   if shelf.kind.is_sales_floor and is_worth_splitting(room, scan.units, slot.units) {
     room
   } else {

@@ -7,7 +7,7 @@ part of store
 spec fn Store.is_ledge(self, name: Str) -> Bool { @shelves.get(name)?.kind == Kind.overhead }
 
 pub spec fn Store.has_slot(self, name: Str, sku: Str) -> Bool {
-  @shelves.get(name) is some(shelf) and shelf.slots.has(sku)
+  @shelves.get(name) is some(shelf) and shelf.space.slots.has(sku)
 }
 
 spec fn are_distinct(names: [Text]) -> Bool {
@@ -22,7 +22,7 @@ spec fn are_distinct(names: [Text]) -> Bool {
 pub spec fn Store.offers_ledge(self, ledge: Str, sku: Str) -> Bool {
   @products.get(sku) is some(product)
     and @shelves.get(ledge) is some(above)
-    and is_within(product.unit, above.inside)
+    and is_within(product.unit, above.space.inside)
     and any name, named in @ledges { named == ledge and @has_slot(name, sku) }
 }
 
@@ -41,13 +41,13 @@ spec fn Store.has_only_opened_ledges(self, before: Store) -> Bool {
     and every name, was in before.shelves {
       @shelves.get(name) is some(shelf)
         and shelf.kind == was.kind
-        and shelf.inside == was.inside
+        and shelf.space.inside == was.space.inside
         and identical(shelf.promises, was.promises)
         and every sku: Text {
-          shelf.slots.get(sku) == was.slots.get(sku)
+          shelf.space.slots.get(sku) == was.space.slots.get(sku)
             or (not before.has_slot(name, sku)
               and before.offers_ledge(name, sku)
-              and shelf.slots.get(sku) is some(slot)
+              and shelf.space.slots.get(sku) is some(slot)
               and slot.counted == 0
               and slot.facings is none
               and slot.expires is none)
@@ -71,7 +71,7 @@ pub spec fn Store.has_no_cases(self) -> Bool {
 pub spec fn Store.has_room_for_all(self) -> Bool {
   every _, shelf in @shelves {
     every arrival: Arrival {
-      if shelf.promises.get(arrival) is some(promise) { shelf.would_fit(promise.sku, 0) }
+      if shelf.promises.get(arrival) is some(promise) { shelf.space.would_fit(promise.sku, 0) }
     }
   }
 }
@@ -86,7 +86,7 @@ spec fn has_taken(shelf: Shelf, before: Shelf, arrival: Arrival, sku: Str, units
   if units == 0 { return identical(shelf, before) }
 
   shelf.has_gained(before, sku, units)
-    and shelf.would_fit(sku, 0)
+    and shelf.space.would_fit(sku, 0)
     and shelf.expects(arrival, sku, units)
     and shelf.has_same_promises_except(before, arrival)
 }
@@ -98,7 +98,7 @@ pub spec fn Store.has_counted(self, sku: Str, batch: Batch) -> Bool {
   @shelves.get(batch.shelf) is some(shelf)
     and shelf.kind == batch.kind
     and not @is_ledge(batch.shelf)
-    and shelf.slots.get(sku) is some(slot)
+    and shelf.space.slots.get(sku) is some(slot)
     and slot.counted > 0
     and slot.expires == batch.expires
 }

@@ -33,7 +33,7 @@ fn Store.latest_counted(self, sku: Str) -> Batch? {
     shelf = @shelf(name)
     if not shelf.kind.is_sales_floor { continue }
 
-    slot = shelf.slots.get(sku) else panic("a product has a slot in each of its places")
+    slot = shelf.space.slots.get(sku) else panic("a product has a slot in each of its places")
     if slot.counted > 0 and slot.expires is some(expires) and outlasts(expires, latest) {
       latest = Batch { kind: shelf.kind, shelf: name, expires }
     }
