@@ -1,7 +1,7 @@
 // Reading a line of input into words and fields, and the reasons that one can't be read.
 import time { Date }
 import ./product { Code }
-import ./shelf { CountedUnits }
+import ./space { CountedUnits }
 
 pub table Unreadable | message: Str {
   not_utf8           | "the line isn't UTF-8"

@@ -7,7 +7,8 @@ import ./case {
 import ./instruction { units_to }
 import ./request { CountRequest, Request }
 import ./scan { Scan }
-import ./shelf { Arrival, CountedUnits, Shelf, Slot, are_alike }
+import ./shelf { Arrival, Shelf }
+import ./space { CountedUnits, Slot, are_alike }
 import ./store { Store }
 
 pub type Night {

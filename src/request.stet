@@ -3,7 +3,7 @@ import time { Date }
 import ./line { Fields, Unreadable, words_of }
 import ./product { Code }
 import ./scan { Scan }
-import ./shelf { CountedUnits }
+import ./space { CountedUnits }
 
 // With no date, the row keeps the one that it has.
 pub data CountRequest { shelf: Code, sku: Code, units: CountedUnits, expires: Date? = none }

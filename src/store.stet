@@ -14,7 +14,8 @@ import ./instruction { Batch, Instruction, Stop, units_to }
 import ./product { Dimensions, Product, Quantity }
 import ./request { CountRequest }
 import ./scan { Scan }
-import ./shelf { Arrival, CountedUnits, Kind, Shelf, Units, is_within }
+import ./shelf { Arrival, Kind, Shelf }
+import ./space { CountedUnits, Units, is_within }
 
 pub type Store {
   pub readonly products: Map<Text, Product> = Map(),

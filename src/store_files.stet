@@ -2,7 +2,8 @@
 import csv { Csv }
 import time { Date }
 import ./product { Code, Dimensions, Length, Product, Quantity, Storage }
-import ./shelf { CountedUnits, Kind }
+import ./shelf { Kind }
+import ./space { CountedUnits }
 import ./store { Mistake, Store }
 
 // What each file holds.
