@@ -184,6 +184,9 @@ fn Night.scan(edit self, scan: Scan) -> ScanReply {
 
   prove every code, earlier in old @cases { @cases.get(code) == earlier }
   prove @cases.get(scan.case) == case
+
+  // Without this step, the proof that every case is safe takes a long search.
+  prove every _, each in @cases { has_real_stops(each, @store) and is_expected(each, @store) }
   scanned = ScanReply { case, is_repeat: false }
   @history = proof_only(@history + [Change { reply: :scanned(scanned), corrections: @corrections }])
   scanned

@@ -303,3 +303,14 @@ proof fn promised_slots_have_units(promises: [Entry<Arrival, Promise>]) {
   claim every sku: Text { units_promised(promises, sku) >= 0 }
   claim every entry in promises { units_promised(promises, entry.value.sku) > 0 }
 }
+
+// If one product fits beside all else, then so does all that has been promised.
+pub proof fn one_fits_only_if_all_do(shelf: Shelf, sku: Str) {
+  claim every arrival: Arrival {
+    if shelf.space.would_fit(sku, 0) and shelf.promises.get(arrival) is some(promise) {
+      shelf.space.would_fit(promise.sku, 0)
+    }
+  }
+
+  promised_slots_have_units(shelf.promises.entries())
+}

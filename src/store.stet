@@ -14,7 +14,7 @@ import ./instruction { Batch, Instruction, Stop, units_to }
 import ./product { Dimensions, Product, Quantity }
 import ./request { CountRequest }
 import ./scan { Scan }
-import ./shelf { Arrival, Kind, Shelf }
+import ./shelf { Arrival, Kind, Shelf, one_fits_only_if_all_do }
 import ./space { CountedUnits, Units, is_within }
 
 pub type Store {

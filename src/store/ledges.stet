@@ -33,6 +33,12 @@ pub fn Store.open_ledges(edit self) {
       if (old self).offers_ledge(ledge, done) { @has_slot(ledge, done) or skus[at..].has(done) }
     }
 
+    // The slots that were opened so far are on ledges, so they offer no more. Without this step,
+    // the proof takes a long search.
+    prove every ledge: Text, key: Text {
+      if @offers_ledge(ledge, key) { (old self).offers_ledge(ledge, key) }
+    }
+
     @open_ledges_for(sku)
   }
 }

@@ -66,6 +66,18 @@ pub fn Store.place(edit self, scan: Scan, arrival: Arrival) -> Instruction {
   outlasted_by = if scan.expires is some(date) { @later_than(scan.sku, date) } else { none }
   (stops, back_room_units) = @share_out(scan, arrival)
   proof each_stop_has_units(stops)
+
+  // Without this step, the proof that all still fits takes a long search.
+  prove every _, shelf in @shelves {
+    every other: Arrival {
+      if shelf.space.would_fit(scan.sku, 0) and shelf.promises.get(other) is some(promise) {
+        shelf.space.would_fit(promise.sku, 0)
+      }
+    }
+  } by {
+    one_fits_only_if_all_do(shelf, scan.sku)
+  }
+
   if scan.expires is some(expires)
       and stops.first_where(each => each.kind.is_sales_floor) is some(stop) {
     @dates_out.add(scan.sku, arrival, Batch { kind: stop.kind, shelf: stop.shelf, expires })
