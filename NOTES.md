@@ -84,8 +84,8 @@ These are the ones that neither SPEC.md nor README.md gives.
 - A journal can lose cases unnoticed, and their space is then given away again, in these ways:
   - A restart goes by what's left if the journal was cut short, emptied or restored from an older
     copy, if whole lines were deleted, or if up to 512 bytes at its end were wiped.
-  - A running scanner misses a loss that leaves every record that it has seen. So one that has seen
-    none can't tell if another run has begun a new journal there, for the same store files.
+  - A running scanner goes on if it finds a journal for the same store files with every record that
+    it has seen. So one that has seen none can't tell if another run has begun a new journal there.
   - If the disk fails a scanner that then can't take its record back, the others trust that record,
     and a power cut can erase what they've shown since. Restarting any scanner ends that risk.
 - A journal that was written before there were corrections may have a case whose code is `cancel` or
